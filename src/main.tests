@@ -1,0 +1,61 @@
+// These tests run the real main on a simulated network, disk and clock.
+import codec
+import server/scenarios { checkpoint, send_sigterm, write_bytes }
+
+with scenarios
+
+fn with_server(scenario: fn()) {
+  scenarios.run(main, settings: ["--listen", "127.0.0.1:8090"], scenario)
+}
+
+fn hex(text: Str) -> List<u8> { codec.from_hex(text.replace(" ", "")) else panic("not hex") }
+
+// Sends bytes on the named connection, which stays open, and returns what comes back.
+fn send(connection: Str, bytes: [u8]) -> List<u8> { write_bytes(connection, bytes, 5s).bytes() }
+
+test "one connection polls several vessels by address" {
+  with_server(() => {
+    requests = hex("0001 0000 0006 03 04 0001 0003") + hex("0002 0000 0006 07 04 0001 0001")
+    expect send("monitor", requests)
+      == hex("0001 0000 0009 03 04 06 0bb8 0384 0001") + hex("0002 0000 0005 07 04 02 01f4")
+  })
+}
+
+test "a frame may arrive in pieces, with any transaction id" {
+  with_server(() => {
+    transaction = each("0001", "1603", "4745")  // These are how STUN, TLS and GET begin.
+    request = hex("{transaction} 0000 0006 07 04 0001 0001")
+    split = each(3, 9)
+    expect send("monitor", request[..split]) == []
+    expect send("monitor", request[split..]) == hex("{transaction} 0000 0005 07 04 02 01f4")
+  })
+}
+
+test "a bad request gets its exception, and the connection stays open" {
+  with_server(() => {
+    expect send("monitor", hex("0001 0000 0002 01 11")) == hex("0001 0000 0003 01 91 01")
+    expect send("monitor", hex("0002 0000 0006 01 04 ffff 0002")) == hex("0002 0000 0003 01 84 02")
+    expect send("monitor", hex("0003 0000 0006 01 04 0000 0000")) == hex("0003 0000 0003 01 84 03")
+    expect send("monitor", hex("0004 0000 0006 63 04 0000 0001")) == hex("0004 0000 0003 63 84 0b")
+  })
+}
+
+test "another protocol is hung up on" {
+  with_server(() => {
+    bytes = concat(["POST / HTTP/1.1\r\n\r\n", hex("0001 0000 0006 01 04 0000 0001")])
+    reply = write_bytes("browser", bytes, 5s)
+    expect reply.bytes() == []
+    expect reply.is_closed()
+  })
+}
+
+test "a shutdown doesn't wait for an idle client" {
+  with_server(() => {
+    expect send("monitor", hex("0001 0000 0006 01 04 0000 0001")).size == 11
+    since = checkpoint()
+    send_sigterm()
+    expect since.exit_codes() == [0]
+    elapsed_ms = checkpoint().at - since.at
+    expect elapsed_ms < 1000
+  })
+}

@@ -1,0 +1,22 @@
+// The whole simulated installation.
+import server/store
+import ./layout { Layout }
+import ./vessel { Vessel }
+
+pub type Plant { pub readonly layout: Layout, pub readonly vessels: List<Vessel> }
+
+pub Plant is store.Row
+
+pub fn Plant.new(layout: Layout) -> Plant {
+  var vessels = List<Vessel>()
+  for index, branch in layout.branches {
+    for rating in branch.vessels { vessels.push(Vessel(rating, index)) }
+  }
+
+  Plant { layout, vessels }
+}
+
+// Returns the vessel's position in `vessels`.
+pub fn Plant.find_vessel(self, address: Int) -> Size? {
+  @vessels.find_where(vessel => vessel.rating.address == address)
+}

@@ -1,0 +1,39 @@
+// Handles one connection: it reads each frame, and sends the reply.
+import net
+import server/listener
+import ./modbus
+import ./registers
+import ./state { database }
+
+pub const options: listener.Options = listener.Options {
+  idle_timeout: 1h,  // Monitoring software may poll only a few times an hour.
+  request_read_timeout: 30s,
+  shutdown_timeout: 4s,
+
+  // A transaction id can look like the start of TLS or STUN, which the listener would hang up on.
+  // Those protocols and HTTP still get nowhere, since none of them begins with a Modbus header.
+  http: true,
+}
+
+pub fn handle_connection(edit connection: listener.Connection) {
+  loop {
+    connection.mark_idle()  // A shutdown doesn't wait for a connection that is between requests.
+
+    // After a bad header, there's no telling where the next frame begins.
+    header = modbus.parse_header(connection.read_exact(modbus.header_size)) else return
+    request = connection.read_exact(header.body_size)
+    reply = respond(header.unit, request) catch exception {
+      modbus.exception_reply(request, exception)
+    }
+
+    connection.send(modbus.frame(header.transaction, header.unit, reply))
+  }
+}
+
+// Modbus has no message for the end of a connection.
+pub fn send_goodbye(_socket: net.Conn, _reason: listener.EndReason) {}
+
+fn respond(unit: u8, request: [u8]) -> List<u8> {
+  values = registers.read(database.state().plant, unit, modbus.parse_request(request))
+  modbus.read_reply(request, values)
+}

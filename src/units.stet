@@ -1,0 +1,10 @@
+// Liquid is counted in whole nanolitres, so that sums are exact and even the smallest vessel loses
+// a measurable amount each second.
+
+pub const millilitre = 1_000_000
+pub const litre = 1_000 * millilitre
+
+// No vessel holds more, and no more moves at once.
+pub const max_litres = 5_000
+
+pub type Volume = Int where 0 <= it <= max_litres * litre
