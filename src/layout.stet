@@ -1,17 +1,25 @@
 // What is installed: the facts about the plant that never change while it runs.
-import ./units { litre, max_litres, Volume }
+import ./units { day, litre, max_litres, millilitre, Volume }
 
 // The unit ids that Modbus allows a device behind a gateway.
 pub type Address = Int where 1 <= it <= 247
 
 pub type Litres = Int where 1 <= it <= max_litres
+pub type MillilitresPerDay = Int where 50 <= it <= 100_000
 
-pub data VesselRating { address: Address, capacity_litres: Litres, minimum_litres: Litres }
-  where minimum_litres < capacity_litres, "a vessel's minimum must be below its capacity"
+pub data VesselRating {
+  address: Address,
+  capacity_litres: Litres,
+  minimum_litres: Litres,
+  boil_off_ml_per_day: MillilitresPerDay,
+} where minimum_litres < capacity_litres, "a vessel's minimum must be below its capacity"
 
 pub fn VesselRating.capacity(self) -> Volume { @capacity_litres * litre }
 
 pub fn VesselRating.minimum(self) -> Volume { @minimum_litres * litre }
+
+// What boils away in a second, with the lid closed and sound insulation.
+pub fn VesselRating.boil_off(self) -> Volume { @boil_off_ml_per_day * millilitre / day }
 
 pub data Branch { vessels: List<VesselRating> }
 
@@ -21,13 +29,23 @@ pub data Layout { branches: List<Branch> }
 pub fn standard() -> Layout {
   Layout {
     branches: [
-      Branch { vessels: [rated(1, 200, 60), rated(2, 200, 60), rated(3, 300, 90)] },
-      Branch { vessels: [rated(4, 120, 40), rated(5, 160, 50), rated(6, 200, 60)] },
-      Branch { vessels: [rated(7, 50, 15), rated(8, 70, 20), rated(9, 120, 40)] },
+      Branch { vessels: [rated(1, 200, 60, 7), rated(2, 200, 60, 9), rated(3, 300, 90, 12)] },
+      Branch { vessels: [rated(4, 120, 40, 5), rated(5, 160, 50, 8), rated(6, 200, 60, 6)] },
+      Branch { vessels: [rated(7, 50, 15, 3), rated(8, 70, 20, 5), rated(9, 120, 40, 6)] },
     ],
   }
 }
 
-fn rated(address: Address, capacity_litres: Litres, minimum_litres: Litres) -> VesselRating {
-  VesselRating { address, capacity_litres, minimum_litres }
+fn rated(
+  address: Address,
+  capacity_litres: Litres,
+  minimum_litres: Litres,
+  litres_per_day: Int,
+) -> VesselRating {
+  VesselRating {
+    address,
+    capacity_litres,
+    minimum_litres,
+    boil_off_ml_per_day: litres_per_day * 1_000,
+  }
 }

@@ -1,4 +1,4 @@
-// fill-line --listen HOST:PORT [--data DIR]
+// fill-line --listen HOST:PORT [--data DIR] [--speed N]
 //
 // Simulates sample vessels on one liquid nitrogen pipe, and serves them over Modbus TCP.
 import cli
@@ -7,15 +7,17 @@ import system
 import tasks
 import server/listener
 import server/saved_state
+import ./pacer
 import ./state { database }
 import ./talk
 
 data Options is cli.Cli {
-  listen: net.Address,  // where clients connect
-  data: cli.File?,      // the folder that the plant is saved in (data by default)
+  listen: net.Address,     // where clients connect
+  data: cli.File?,         // the folder that the plant is saved in (data by default)
+  speed: pacer.Speed = 1,  // simulated seconds to each real second
 }
 
-fn serve(address: net.Address) {
+fn serve(address: net.Address, speed: pacer.Speed) {
   has_listened = listener.serve(
     address.host,
     address.port,
@@ -23,6 +25,7 @@ fn serve(address: net.Address) {
     port => Console.line("listening on {address.line_with_port(port)}"),
     connection => talk.handle_connection(edit connection),
     talk.send_goodbye,
+    background: () => pacer.run(speed),
   )
   if not has_listened { tasks.quit(1) }
 }
@@ -34,6 +37,6 @@ fn main() {
   options = cli.read<Options>("fill-line")
   data: Path = options.data?.path() else "data"
   with saved_state.Store = database.open_in(data, saved_state.Options {}) {
-    database.upkeep().run(() => serve(options.listen))
+    database.upkeep().run(() => serve(options.listen, options.speed))
   }
 }

@@ -1,17 +1,29 @@
 // These tests run the real main on a simulated network, disk and clock.
 import codec
-import server/scenarios { checkpoint, send_sigterm, write_bytes }
+import server/scenarios { checkpoint, power_loss, send_sigterm, start, wait, write_bytes }
+import ./modbus
 
 with scenarios
 
-fn with_server(scenario: fn()) {
-  scenarios.run(main, settings: ["--listen", "127.0.0.1:8090"], scenario)
+fn with_server(speed: Int = 1, scenario: fn()) {
+  scenarios.run(main, settings: ["--listen", "127.0.0.1:8090", "--speed", "{speed}"], scenario)
 }
 
 fn hex(text: Str) -> List<u8> { codec.from_hex(text.replace(" ", "")) else panic("not hex") }
 
 // Sends bytes on the named connection, which stays open, and returns what comes back.
 fn send(connection: Str, bytes: [u8]) -> List<u8> { write_bytes(connection, bytes, 5s).bytes() }
+
+// Sends a request of two fields, and returns the reply's body, which is empty if there wasn't one.
+fn call(connection: Str, unit: u8, function: u8, first: u16, second: u16) -> List<u8> {
+  body = concat([[function], first.be_bytes(), second.be_bytes()])
+  reply = send(connection, modbus.frame(1, unit, body))
+  if reply.is_empty() { [] } else { reply[modbus.header_size..] }
+}
+
+fn input(connection: Str, unit: u8, register: u16) -> Int {
+  call(connection, unit, 0x04, register, 1).be16(2) else panic("the read failed")
+}
 
 test "one connection polls several vessels by address" {
   with_server(() => {
@@ -57,5 +69,18 @@ test "a shutdown doesn't wait for an idle client" {
     expect since.exit_codes() == [0]
     elapsed_ms = checkpoint().at - since.at
     expect elapsed_ms < 1000
+  })
+}
+
+test "time passes at the chosen speed, and carries on from there after a power failure" {
+  with_server(speed: 3_600, () => {
+    wait(8.2s)
+    expect input("before", 7, 0) == 490
+    expect input("before", 7, 4) == 3_920
+
+    power_loss()
+    wait(1m)
+    start([])
+    expect input("after", 7, 4) == 3_920
   })
 }

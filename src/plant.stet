@@ -20,3 +20,11 @@ pub fn Plant.new(layout: Layout) -> Plant {
 pub fn Plant.find_vessel(self, address: Int) -> Size? {
   @vessels.find_where(vessel => vessel.rating.address == address)
 }
+
+pub fn Plant.run_for(edit self, seconds: Size) {
+  for _ in 0..seconds { @tick() }
+}
+
+fn Plant.tick(edit self) {
+  for edit vessel in @vessels { vessel.tick() }
+}

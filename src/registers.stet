@@ -1,7 +1,7 @@
 // The register map: what each Modbus register means. README.md has it as tables.
 import ./modbus { Exception, Read }
 import ./plant { Plant }
-import ./units { litre, Volume }
+import ./units { hour, litre, Volume }
 import ./vessel { Vessel }
 
 pub fn read(plant: Plant, unit: u8, request: Read) -> List<u16> {
@@ -24,8 +24,13 @@ fn vessel_input(vessel: Vessel, register: Int) -> Int? {
     1 => decilitres(vessel.rating.capacity())
     2 => decilitres(vessel.rating.minimum())
     3 => vessel.branch + 1
+    4 => tenths_of_hours(vessel.seconds_until(0))
+    5 => tenths_of_hours(vessel.seconds_until(vessel.rating.minimum()))
     else => none
   }
 }
 
 fn decilitres(volume: Volume) -> Int { volume * 10 / litre }
+
+// A register's highest value stands for that long or longer.
+fn tenths_of_hours(seconds: Int) -> Int { min(seconds / (hour / 10), 0xFFFF) }
