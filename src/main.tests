@@ -1,6 +1,8 @@
 // These tests run the real main on a simulated network, disk and clock.
 import codec
-import server/scenarios { checkpoint, power_loss, send_sigterm, start, wait, write_bytes }
+import server/scenarios {
+  checkpoint, power_loss, send_sigterm, set_disk_fault, start, wait, write_bytes,
+}
 import ./modbus
 
 with scenarios
@@ -23,6 +25,16 @@ fn call(connection: Str, unit: u8, function: u8, first: u16, second: u16) -> Lis
 
 fn input(connection: Str, unit: u8, register: u16) -> Int {
   call(connection, unit, 0x04, register, 1).be16(2) else panic("the read failed")
+}
+
+fn holding(connection: Str, unit: u8, register: u16) -> Int {
+  call(connection, unit, 0x03, register, 1).be16(2) else panic("the read failed")
+}
+
+// Returns whether the write was confirmed.
+fn set(connection: Str, unit: u8, register: u16, value: u16) -> Bool {
+  call(connection, unit, 0x06, register, value)
+    == concat([[0x06], register.be_bytes(), value.be_bytes()])
 }
 
 test "one connection polls several vessels by address" {
@@ -82,5 +94,33 @@ test "time passes at the chosen speed, and carries on from there after a power f
     wait(1m)
     start([])
     expect input("after", 7, 4) == 3_920
+  })
+}
+
+test "a write of several registers happens whole or not at all" {
+  with_server(() => {
+    expect send("a", hex("0001 0000 000b 01 10 0000 0002 04 0001 0000"))
+      == hex("0001 0000 0003 01 90 03")
+    expect holding("b", 1, 0) == 0
+
+    expect send("a", hex("0002 0000 000b 01 10 0000 0002 04 0001 012c"))
+      == hex("0002 0000 0006 01 10 0000 0002")
+    expect holding("b", 1, 0) == 1
+    expect holding("b", 1, 1) == 300
+  })
+}
+
+test "while the disk is full, writes are refused and time stands still" {
+  with_server(speed: 3_600, () => {
+    set_disk_fault(:full)
+    expect call("a", 7, 0x06, 0, 1) == [0x86, 0x04]
+    wait(5s)
+    expect holding("a", 7, 0) == 0
+    expect input("a", 7, 0) == 500
+
+    set_disk_fault(:ok)
+    wait(5s)
+    expect set("a", 7, 0, 1)
+    expect input("a", 7, 0) < 500
   })
 }

@@ -5,18 +5,25 @@ pub const header_size = 7
 // These limits are the standard's.
 const max_body_size = 253
 const max_read_count = 125
+const max_write_count = 123
 
 pub type BodySize = Int where 1 <= it <= max_body_size
 pub type ReadCount = Int where 1 <= it <= max_read_count
 
 pub data Header { transaction: u16, unit: u8, body_size: BodySize }
 
-pub data Read { first: u16, count: ReadCount }
+// Input registers can only be read, and holding registers can be written too.
+pub type Bank = input | holding
+
+pub data Read { bank: Bank, first: u16, count: ReadCount }
+pub data Write { first: u16, values: List<u16> }
+pub type Request = read(Read) | write(Write)
 
 pub table Exception | code: u8 {
   illegal_function  | 0x01
   illegal_address   | 0x02
   illegal_value     | 0x03
+  device_failure    | 0x04
   no_such_unit      | 0x0B
 }
 
@@ -34,18 +41,39 @@ pub fn parse_header(bytes: [u8]) -> Header? {
   }
 }
 
-pub fn parse_request(body: [u8]) -> Read {
+pub fn parse_request(body: [u8]) -> Request {
   claim never panics
 
-  match body {
-    [0x04, ..] => parse_read(body[1..]) else fail Exception.illegal_value
+  request = match body {
+    [0x03, ..] => parse_read(:holding, body[1..])
+    [0x04, ..] => parse_read(:input, body[1..])
+    [0x06, ..] => parse_write_one(body[1..])
+    [0x10, ..] => parse_write_many(body[1..])
     else => fail Exception.illegal_function
   }
+
+  request else fail Exception.illegal_value
 }
 
-fn parse_read(fields: [u8]) -> Read? {
+fn parse_read(bank: Bank, fields: [u8]) -> Request? {
   if fields.size != 4 { return none }
-  Read { first: try fields.be16(0), count: try ReadCount.of(try fields.be16(2)) }
+  :read(Read { bank, first: try fields.be16(0), count: try ReadCount.of(try fields.be16(2)) })
+}
+
+fn parse_write_one(fields: [u8]) -> Request? {
+  if fields.size != 4 { return none }
+  :write(Write { first: try fields.be16(0), values: [try fields.be16(2)] })
+}
+
+fn parse_write_many(fields: [u8]) -> Request? {
+  count = Int(try fields.be16(2))
+  byte_count = Int(try fields.get(4))
+  if not (1 <= count <= max_write_count) { return none }
+  if byte_count != 2 * count or fields.size != 5 + byte_count { return none }
+
+  var values = List<u16>()
+  for index in 0..count { values.push(try fields.be16(5 + 2 * index)) }
+  :write(Write { first: try fields.be16(0), values })
 }
 
 // ## Replies
@@ -55,6 +83,9 @@ pub fn read_reply(request: [u8], values: [u16]) -> List<u8> {
   for value in values { body.put_be16(value) }
   body
 }
+
+// Both kinds of write are confirmed by repeating the function and its first two fields.
+pub fn write_reply(request: [u8]) -> List<u8> { request[..5] }
 
 pub fn exception_reply(request: [u8], exception: Exception) -> List<u8> {
   [request[0] | 0x80, exception.code]

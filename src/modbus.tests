@@ -10,10 +10,20 @@ test "a header needs protocol 0, and a body of 1 to 253 bytes" {
 }
 
 test "a read asks for 1 to 125 registers" {
-  expect parse_request([0x04, 0, 8, 0, 125]) == Read { first: 8, count: 125 }
+  expect parse_request([0x04, 0, 8, 0, 125]) == :read(Read { bank: :input, first: 8, count: 125 })
+  expect parse_request([0x03, 0, 8, 0, 1]) == :read(Read { bank: :holding, first: 8, count: 1 })
   expect parse_request([0x04, 0, 8, 0, each(0, 126)]) fails :illegal_value
   expect parse_request([0x04, 0, 8, 0]) fails :illegal_value
   expect parse_request([0x04, 0, 8, 0, 1, 0]) fails :illegal_value
+}
+
+test "a write has exactly the values that it counts" {
+  expect parse_request([0x06, 0, 1, 1, 44]) == :write(Write { first: 1, values: [300] })
+  expect parse_request([0x10, 0, 0, 0, 2, 4, 0, 1, 1, 44])
+    == :write(Write { first: 0, values: [1, 300] })
+  expect parse_request([0x06, 0, 1, 1]) fails :illegal_value
+  expect parse_request([0x10, 0, 0, 0, 0, 0]) fails :illegal_value
+  expect parse_request([0x10, 0, 0, 0, 2, each(2, 4), 0, 1]) fails :illegal_value
 }
 
 expect parse_request([0x01, 0, 0, 0, 1]) fails :illegal_function

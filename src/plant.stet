@@ -1,7 +1,7 @@
 // The whole simulated installation.
 import server/store
 import ./layout { Layout }
-import ./vessel { Vessel }
+import ./vessel { Command, Vessel }
 
 pub type Plant { pub readonly layout: Layout, pub readonly vessels: List<Vessel> }
 
@@ -19,6 +19,12 @@ pub fn Plant.new(layout: Layout) -> Plant {
 // Returns the vessel's position in `vessels`.
 pub fn Plant.find_vessel(self, address: Int) -> Size? {
   @vessels.find_where(vessel => vessel.rating.address == address)
+}
+
+pub fn Plant.command_vessel(edit self, index: Size, command: Command) {
+  require index < @vessels.size
+
+  @vessels[index].apply(command)
 }
 
 pub fn Plant.run_for(edit self, seconds: Size) {

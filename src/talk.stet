@@ -1,7 +1,8 @@
 // Handles one connection: it reads each frame, and sends the reply.
 import net
 import server/listener
-import ./modbus
+import server/rules
+import ./modbus { Exception }
 import ./registers
 import ./state { database }
 
@@ -34,6 +35,28 @@ pub fn handle_connection(edit connection: listener.Connection) {
 pub fn send_goodbye(_socket: net.Conn, _reason: listener.EndReason) {}
 
 fn respond(unit: u8, request: [u8]) -> List<u8> {
-  values = registers.read(database.state().plant, unit, modbus.parse_request(request))
-  modbus.read_reply(request, values)
+  match modbus.parse_request(request) {
+    :read(read) => modbus.read_reply(request, registers.read(database.state().plant, unit, read))
+    :write(write) => {
+      save_write(unit, write)
+      modbus.write_reply(request)
+    }
+  }
+}
+
+// Writes all of the registers or none, and waits until that's on disk.
+fn save_write(unit: u8, write: modbus.Write) {
+  refusal: Exception? = database.change(rules.no_caller(), (state, tx) => {
+    registers.write(edit state.plant, unit, write) catch exception {
+      tx.rollback()
+      return some(exception)
+    }
+
+    none
+  }) catch failure {
+    Log.line("can't save a write: {failure}")
+    fail Exception.device_failure
+  }
+
+  if refusal is some(exception) { fail exception }
 }

@@ -31,3 +31,24 @@ test "a vessel that has run dry has no reserve" {
   expect vessel.level == 0
   expect vessel.seconds_until(each(0, 18 * litre)) == 0
 }
+
+test "a lid's extra boil-off fades over ten minutes once it's closed" {
+  var vessel = sample()
+  vessel.apply(:open_lid)
+  vessel.stand(hour)
+  expect vessel.latest_loss == 900_000
+
+  vessel.apply(:close_lid)
+  vessel.stand(5 * minute + 1)
+  expect vessel.latest_loss == 500_000
+  vessel.stand(5 * minute)
+  expect vessel.latest_loss == 100_000
+}
+
+test "a heat leak speeds up the boil-off" {
+  var vessel = sample()
+  vessel.apply(:set_heat_leak(500))
+  vessel.stand(10 * hour)
+  expect vessel.level == 72 * litre
+  expect vessel.seconds_until(0) == 40 * hour
+}

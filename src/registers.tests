@@ -1,0 +1,38 @@
+import ./layout
+
+fn standard_plant() -> Plant { Plant(layout.standard()) }
+
+fn inputs(plant: Plant, unit: u8, first: u16, count: modbus.ReadCount = 1) -> List<u16> {
+  read(plant, unit, Read { bank: :input, first, count })
+}
+
+fn holdings(plant: Plant, unit: u8, first: u16, count: modbus.ReadCount = 1) -> List<u16> {
+  read(plant, unit, Read { bank: :holding, first, count })
+}
+
+fn set(edit plant: Plant, unit: u8, first: u16, values: List<u16>) {
+  write(edit plant, unit, Write { first, values })
+}
+
+test "a write reaches just the vessel that it addresses" {
+  var plant = standard_plant()
+  set(edit plant, 2, 0, [1, 300])
+  expect holdings(plant, 2, 0, 2) == [1, 300]
+  expect holdings(plant, each(1, 3), 0, 2) == [0, 100]
+}
+
+test "a write to the wrong place, or of a value out of range, is refused" {
+  var plant = standard_plant()
+  expect set(edit plant, 10, 0, [1]) fails :no_such_unit
+  expect set(edit plant, 1, each(3, 0xFFFF), [0, 0]) fails :illegal_address
+  expect set(edit plant, 1, 0, [2]) fails :illegal_value
+  expect set(edit plant, 1, 1, [each(99, 5_001)]) fails :illegal_value
+}
+
+test "a lid that's left open shortens the reserve" {
+  var plant = standard_plant()
+  expect inputs(plant, 7, 4, 2) == [4_000, 2_800]
+  set(edit plant, 7, 0, [1])
+  plant.run_for(1)
+  expect inputs(plant, 7, 4, 2) == [444, 311]
+}
