@@ -2,7 +2,8 @@
 import ./units { day, litre, max_litres, millilitre, Volume }
 
 // The unit ids that Modbus allows a device behind a gateway.
-pub type Address = Int where 1 <= it <= 247
+pub const max_address = 247
+pub type Address = Int where 1 <= it <= max_address
 
 pub type Litres = Int where 1 <= it <= max_litres
 pub type MillilitresPerDay = Int where 50 <= it <= 100_000

@@ -1,6 +1,6 @@
 // The whole simulated installation.
 import server/store
-import ./layout { Layout }
+import ./layout { Address, Layout }
 import ./vessel { Command, Vessel }
 
 pub type Plant { pub readonly layout: Layout, pub readonly vessels: List<Vessel> }
@@ -19,6 +19,11 @@ pub fn Plant.new(layout: Layout) -> Plant {
 // Returns the vessel's position in `vessels`.
 pub fn Plant.find_vessel(self, address: Int) -> Size? {
   @vessels.find_where(vessel => vessel.rating.address == address)
+}
+
+// The vessels whose insulation seems to be failing.
+pub fn Plant.suspects(self) -> List<Address> {
+  @vessels.filter(vessel => vessel.evidence.is_suspect()).map(vessel => vessel.rating.address)
 }
 
 pub fn Plant.command_vessel(edit self, index: Size, command: Command) {

@@ -1,17 +1,32 @@
 // The register map: what each Modbus register means. README.md has it as tables.
+import ./layout
 import ./modbus { Exception, Read, Write }
 import ./plant { Plant }
 import ./units { hour, litre, Volume }
 import ./vessel { Command, HeatLeak, Vessel }
 
+// Modbus TCP's unit id for the server itself, as opposed to a device behind it.
+const controller_unit = 255
+
+const first_suspect_register = 200
+
+type Device = controller | vessel(index: Size)
+
+fn find_device(plant: Plant, unit: u8) -> Device {
+  if unit == controller_unit { return :controller }
+  :vessel(plant.find_vessel(unit) else fail Exception.no_such_unit)
+}
+
 pub fn read(plant: Plant, unit: u8, request: Read) -> List<u16> {
-  index = plant.find_vessel(unit) else fail Exception.no_such_unit
+  device = find_device(plant, unit)
   var values = List<u16>()
   for offset in 0..request.count {
     register = request.first + offset
-    value = match request.bank {
-      :input => vessel_input(plant.vessels[index], register)
-      :holding => vessel_holding(plant.vessels[index], register)
+    value = match (device, request.bank) {
+      (:vessel(index), :input) => vessel_input(plant.vessels[index], register)
+      (:vessel(index), :holding) => vessel_holding(plant.vessels[index], register)
+      (:controller, :input) => controller_input(plant, register)
+      (:controller, :holding) => none
     }
 
     values.push(u16(value else fail Exception.illegal_address))
@@ -22,10 +37,31 @@ pub fn read(plant: Plant, unit: u8, request: Read) -> List<u16> {
 
 // If this fails, discard the plant, since the registers before the bad one have been written.
 pub fn write(edit plant: Plant, unit: u8, request: Write) {
-  index = plant.find_vessel(unit) else fail Exception.no_such_unit
+  device = find_device(plant, unit)
   for offset, value in request.values {
-    plant.command_vessel(index, vessel_command(request.first + offset, value))
+    register = request.first + offset
+    match device {
+      :vessel(index) => plant.command_vessel(index, vessel_command(register, value))
+      :controller => fail Exception.illegal_address
+    }
   }
+}
+
+// ## The controller
+
+fn controller_input(plant: Plant, register: Int) -> Int? {
+  match register {
+    0 => plant.vessels.size
+    1 => plant.suspects().size
+    else => suspect_at(plant, register - first_suspect_register)
+  }
+}
+
+// The list has room for every address, and is padded with zeros.
+fn suspect_at(plant: Plant, position: Int) -> Int? {
+  if not (0 <= position < layout.max_address) { return none }
+  suspects = plant.suspects()
+  if position < suspects.size { suspects[position] } else { 0 }
 }
 
 // ## A vessel
@@ -38,6 +74,8 @@ fn vessel_input(vessel: Vessel, register: Int) -> Int? {
     3 => vessel.branch + 1
     4 => tenths_of_hours(vessel.seconds_until(0))
     5 => tenths_of_hours(vessel.seconds_until(vessel.rating.minimum()))
+    6 => vessel.evidence.last_hour_percent else 0
+    7 => flag(vessel.evidence.is_suspect())
     else => none
   }
 }

@@ -1,4 +1,4 @@
-import ./layout
+import ./units { hour }
 
 fn standard_plant() -> Plant { Plant(layout.standard()) }
 
@@ -35,4 +35,17 @@ test "a lid that's left open shortens the reserve" {
   set(edit plant, 7, 0, [1])
   plant.run_for(1)
   expect inputs(plant, 7, 4, 2) == [444, 311]
+}
+
+test "the controller lists the failing vessels, and not one whose lid is open" {
+  var plant = standard_plant()
+  set(edit plant, 1, 0, [1, 100])
+  set(edit plant, 4, 0, [0, 300])
+  set(edit plant, 9, 0, [0, 160])
+  plant.run_for(3 * hour)
+  expect inputs(plant, 255, 0, 2) == [9, 2]
+  expect inputs(plant, 255, 200, 3) == [4, 9, 0]
+  expect inputs(plant, 1, 6, 2) == [0, 0]
+  expect inputs(plant, 2, 6, 2) == [100, 0]
+  expect inputs(plant, 4, 6, 2) == [300, 1]
 }

@@ -1,5 +1,6 @@
 // One sample vessel and the liquid in it.
 import server/store
+import ./insulation { Evidence }
 import ./layout { VesselRating }
 import ./units { minute, Volume }
 
@@ -7,7 +8,11 @@ import ./units { minute, Volume }
 const open_lid_factor = 8
 const lid_fade_time = 10 * minute
 
+// Boil-off isn't evidence until the lid has been closed for this long.
+const lid_settle_time = 15 * minute
+
 type FadeTime = Int where 0 <= it <= lid_fade_time
+type SettleTime = Int where 0 <= it <= lid_settle_time
 
 // The heat that gets through the walls, as a percentage of what sound insulation lets through.
 pub type HeatLeak = Int where 100 <= it <= 5_000
@@ -20,16 +25,30 @@ pub type Vessel {
   pub readonly level: Volume,
   pub readonly heat_leak: HeatLeak = 100,
   pub readonly is_lid_open: Bool = false,
-  lid_heat: FadeTime = 0,  // the seconds until the heat that came in by the lid is gone
-  latest_loss: Volume,     // how far the level was last seen to fall in a second
+  lid_heat: FadeTime = 0,    // the seconds until the heat that came in by the lid is gone
+  settling: SettleTime = 0,  // the seconds until boil-off counts as evidence again
+  latest_loss: Volume,       // how far the level was last seen to fall in a second
+  pub readonly evidence: Evidence = Evidence(),
 }
   // A vessel is never overfilled.
   claim @level <= @rating.capacity()
   claim @latest_loss > 0
 
+  // The heat from a lid is always gone before boil-off counts again.
+  claim @lid_heat <= @settling and (not @is_lid_open or @settling == lid_settle_time)
+
+  // Whatever is done with its lid, a vessel with sound insulation is never singled out.
+  claim every method {
+    if old @evidence.is_clean() and old @heat_leak <= insulation.limit_percent {
+      @evidence.is_clean()
+    }
+  }
+
 pub Vessel is store.Row
 
 pub fn Vessel.new(rating: VesselRating, branch: Size) -> Vessel {
+  claim result.evidence.is_clean()
+
   Vessel { rating, branch, level: rating.capacity(), latest_loss: rating.boil_off() }
 }
 
@@ -37,10 +56,13 @@ pub fn Vessel.new(rating: VesselRating, branch: Size) -> Vessel {
 pub fn Vessel.seconds_until(self, mark: Volume) -> Int { max(@level - mark, 0) / @latest_loss }
 
 pub fn Vessel.apply(edit self, command: Command) {
+  claim @evidence == old @evidence and @level == old @level
+
   match command {
     :open_lid => {
       @is_lid_open = true
       @lid_heat = lid_fade_time
+      @settling = lid_settle_time
     }
     :close_lid => @is_lid_open = false
     :set_heat_leak(percent) => @heat_leak = percent
@@ -48,10 +70,31 @@ pub fn Vessel.apply(edit self, command: Command) {
 }
 
 pub fn Vessel.tick(edit self) {
+  // All that's ever counted as evidence is the heat that came through the walls.
+  spec is_undisturbed = old @settling == 0
+  claim @evidence
+    == if is_undisturbed and @level > 0 {
+      (old @evidence).with_second(@heat_leak)
+    } else {
+      old @evidence
+    }
+
   loss = min(@wall_boil_off() + @lid_boil_off(), @level)
   @level -= loss
-  if @level > 0 { @latest_loss = loss }
-  if not @is_lid_open and @lid_heat > 0 { @lid_heat -= 1 }
+
+  // This goes by what a level gauge and a lid switch could tell, and never by `heat_leak`. A dry
+  // vessel loses nothing, which says nothing good about its insulation.
+  if @level > 0 {
+    @latest_loss = loss
+    if @settling == 0 {
+      @evidence = @evidence.with_second((loss * 100).ceil_div(@rating.boil_off()))
+    }
+  }
+
+  if not @is_lid_open {
+    @lid_heat = max(@lid_heat - 1, 0)
+    @settling = max(@settling - 1, 0)
+  }
 }
 
 fn Vessel.wall_boil_off(self) -> Volume { @rating.boil_off() * @heat_leak / 100 }

@@ -52,3 +52,50 @@ test "a heat leak speeds up the boil-off" {
   expect vessel.level == 72 * litre
   expect vessel.seconds_until(0) == 40 * hour
 }
+
+test "failing insulation is singled out after three hours, and cleared by one good hour" {
+  var vessel = sample()
+  vessel.apply(:set_heat_leak(each(151, 5_000)))
+  vessel.stand(3 * hour - 1)
+  expect not vessel.evidence.is_suspect()
+  vessel.stand(1)
+  expect vessel.evidence.is_suspect()
+  expect vessel.evidence.last_hour_percent == vessel.heat_leak
+
+  vessel.apply(:set_heat_leak(150))
+  vessel.stand(hour)
+  expect not vessel.evidence.is_suspect()
+}
+
+test "nothing is evidence while a lid is open, however briefly, or for a quarter of an hour after" {
+  var vessel = sample()
+  vessel.apply(:open_lid)
+  vessel.stand(each(0, 5 * hour))
+  vessel.apply(:close_lid)
+  vessel.stand(15 * minute)
+  expect vessel.evidence == Evidence()
+  vessel.stand(hour)
+  expect vessel.evidence.last_hour_percent == 100
+}
+
+test "a lid that's opened twice an hour doesn't hide failing insulation" {
+  var vessel = sample()
+  vessel.apply(:set_heat_leak(200))
+  for _ in 0..14 {
+    vessel.apply(:open_lid)
+    vessel.stand(2 * minute)
+    vessel.apply(:close_lid)
+    vessel.stand(28 * minute)
+  }
+
+  expect vessel.evidence.is_suspect()
+  expect vessel.evidence.last_hour_percent == 200
+}
+
+test "running dry doesn't clear a vessel" {
+  var vessel = sample()
+  vessel.apply(:set_heat_leak(5_000))
+  vessel.stand(10 * hour)
+  expect vessel.level == 0
+  expect vessel.evidence.is_suspect()
+}

@@ -1,0 +1,44 @@
+// Judges a vessel's insulation from how fast its level falls while it's undisturbed.
+import server/store
+import ./units { hour }
+
+// Insulation is suspect once this many hours of evidence in a row have averaged over the limit.
+pub const limit_percent = 150
+const hours_to_suspect = 3
+
+type Seconds = Int where 0 <= it < hour
+type BadHours = Int where 0 <= it <= hours_to_suspect
+
+// Boil-off is a percentage of the vessel's rating. An hour's seconds needn't be consecutive.
+pub type Evidence {
+  pub readonly last_hour_percent: Size? = none,
+  bad_hours: BadHours = 0,
+  seconds: Seconds = 0,   // of the hour that's being gathered
+  percent_sum: Size = 0,  // over those seconds
+}
+
+pub Evidence is store.Row
+
+pub fn Evidence.new() -> Evidence { Evidence {} }
+
+pub fn Evidence.is_suspect(self) -> Bool { @bad_hours == hours_to_suspect }
+
+// Nothing counts against the vessel, even in the unfinished hour.
+pub spec fn Evidence.is_clean(self) -> Bool {
+  claim if result { not @is_suspect() }
+
+  @bad_hours == 0 and @percent_sum <= limit_percent * @seconds
+}
+
+pub fn Evidence.with_second(self, percent: Size) -> Evidence {
+  claim if @is_clean() and percent <= limit_percent { result.is_clean() }
+
+  percent_sum = @percent_sum + percent
+  if @seconds + 1 < hour {
+    return Evidence { ..self, seconds: @seconds + 1, percent_sum }
+  }
+
+  average = percent_sum / hour
+  bad_hours = if average > limit_percent { min(@bad_hours + 1, hours_to_suspect) } else { 0 }
+  Evidence { last_hour_percent: average, bad_hours }
+}
