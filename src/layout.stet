@@ -7,6 +7,8 @@ pub type Address = Int where 1 <= it <= max_address
 
 pub type Litres = Int where 1 <= it <= max_litres
 pub type MillilitresPerDay = Int where 50 <= it <= 100_000
+pub type CubicMetres = Int where 1 <= it <= 20_000
+pub type AirChanges = Int where 1 <= it <= 100
 
 pub data VesselRating {
   address: Address,
@@ -24,7 +26,9 @@ pub fn VesselRating.boil_off(self) -> Volume { @boil_off_ml_per_day * millilitre
 
 pub data Branch { vessels: List<VesselRating> }
 
-pub data Layout { branches: List<Branch> }
+pub data RoomRating { cubic_metres: CubicMetres = 400, air_changes_per_hour: AirChanges = 6 }
+
+pub data Layout { room: RoomRating = RoomRating {}, branches: List<Branch> }
 
 // A room of nine vessels on three branches.
 pub fn standard() -> Layout {

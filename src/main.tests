@@ -1,11 +1,18 @@
 // These tests run the real main on a simulated network, disk and clock.
 import codec
+import tasks
 import server/scenarios {
   checkpoint, power_loss, send_sigterm, set_disk_fault, start, wait, write_bytes,
 }
 import ./modbus
 
 with scenarios
+
+const controller = 255
+const supply_register = 3
+const reset_register = 0
+const spill_register = 2
+const locked_out = 2
 
 fn with_server(speed: Int = 1, scenario: fn()) {
   scenarios.run(main, settings: ["--listen", "127.0.0.1:8090", "--speed", "{speed}"], scenario)
@@ -122,5 +129,50 @@ test "while the disk is full, writes are refused and time stands still" {
     wait(5s)
     expect set("a", 7, 0, 1)
     expect input("a", 7, 0) < 500
+  })
+}
+
+test "a restart doesn't end a lockout" {
+  with_server(speed: 3_600, () => {
+    expect set("before", controller, spill_register, 100)
+    wait(3s)
+    if each(true, false) { power_loss() } else { send_sigterm() }
+    start([])
+    wait(3s)
+    expect input("after", controller, supply_register) == locked_out
+    expect set("after", controller, reset_register, 1)
+    expect input("after", controller, supply_register) == 0
+  })
+}
+
+test "whatever fails, a lockout that a client has seen is kept" {
+  with_server(() => {
+    was_seen = simulate(() => {
+      was_confirmed = set("drill", controller, spill_register, 100)
+      reply = call("monitor", controller, 0x04, supply_register, 1)
+      wait(1s)
+      was_confirmed or reply == [0x04, 2, 0, locked_out]
+    })
+
+    power_loss()
+    start([])
+    if was_seen {
+      expect input("after", controller, supply_register) == locked_out
+    }
+  })
+}
+
+test "a reset that races a spill never leaves the supply open" {
+  with_server(() => {
+    (was_spilled, _) = simulate(
+      only: [],
+      () => tasks.all(
+        () => set("drill", controller, spill_register, 100),
+        () => set("operator", controller, reset_register, 1),
+      ),
+    )
+
+    expect was_spilled
+    expect input("monitor", controller, supply_register) == locked_out
   })
 }

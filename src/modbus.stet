@@ -20,7 +20,7 @@ pub data Write { first: u16, values: List<u16> }
 pub type Request = read(Read) | write(Write)
 
 pub table Exception | code: u8 {
-  illegal_function  | 0x01
+  illegal_function  | 0x01  // This also means that the server is in the wrong state.
   illegal_address   | 0x02
   illegal_value     | 0x03
   device_failure    | 0x04

@@ -1,9 +1,18 @@
 // The whole simulated installation.
 import server/store
 import ./layout { Address, Layout }
-import ./vessel { Command, Vessel }
+import ./room { Room, RoomCommand }
+import ./vessel { VesselCommand, Vessel }
 
-pub type Plant { pub readonly layout: Layout, pub readonly vessels: List<Vessel> }
+pub type Plant {
+  pub readonly layout: Layout,
+  pub readonly room: Room,
+  pub readonly vessels: List<Vessel>,
+}
+  // Neither time nor anything that's done to a vessel ends a lockout.
+  claim every method except [command_room] {
+    if old @room.is_locked_out() { @room.is_locked_out() }
+  }
 
 pub Plant is store.Row
 
@@ -13,7 +22,7 @@ pub fn Plant.new(layout: Layout) -> Plant {
     for rating in branch.vessels { vessels.push(Vessel(rating, index)) }
   }
 
-  Plant { layout, vessels }
+  Plant { layout, room: Room(layout.room), vessels }
 }
 
 // Returns the vessel's position in `vessels`.
@@ -26,16 +35,20 @@ pub fn Plant.suspects(self) -> List<Address> {
   @vessels.filter(vessel => vessel.evidence.is_suspect()).map(vessel => vessel.rating.address)
 }
 
-pub fn Plant.command_vessel(edit self, index: Size, command: Command) {
+pub fn Plant.command_vessel(edit self, index: Size, command: VesselCommand) {
   require index < @vessels.size
 
   @vessels[index].apply(command)
 }
+
+pub fn Plant.command_room(edit self, command: RoomCommand) { @room.apply(command) }
 
 pub fn Plant.run_for(edit self, seconds: Size) {
   for _ in 0..seconds { @tick() }
 }
 
 fn Plant.tick(edit self) {
-  for edit vessel in @vessels { vessel.tick() }
+  var boiled = 0
+  for edit vessel in @vessels { boiled += vessel.tick() }
+  @room.tick(boiled)
 }

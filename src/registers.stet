@@ -2,8 +2,9 @@
 import ./layout
 import ./modbus { Exception, Read, Write }
 import ./plant { Plant }
+import ./room { Room, RoomCommand, Supply, Ventilation }
 import ./units { hour, litre, Volume }
-import ./vessel { Command, HeatLeak, Vessel }
+import ./vessel { VesselCommand, HeatLeak, Vessel }
 
 // Modbus TCP's unit id for the server itself, as opposed to a device behind it.
 const controller_unit = 255
@@ -26,7 +27,7 @@ pub fn read(plant: Plant, unit: u8, request: Read) -> List<u16> {
       (:vessel(index), :input) => vessel_input(plant.vessels[index], register)
       (:vessel(index), :holding) => vessel_holding(plant.vessels[index], register)
       (:controller, :input) => controller_input(plant, register)
-      (:controller, :holding) => none
+      (:controller, :holding) => room_holding(plant.room, register)
     }
 
     values.push(u16(value else fail Exception.illegal_address))
@@ -37,12 +38,20 @@ pub fn read(plant: Plant, unit: u8, request: Read) -> List<u16> {
 
 // If this fails, discard the plant, since the registers before the bad one have been written.
 pub fn write(edit plant: Plant, unit: u8, request: Write) {
+  // The only request that ends a lockout is a 1 written to the controller's reset register.
+  claim if old plant.room.is_locked_out() and not plant.room.is_locked_out() {
+    unit == 255 and request.first == 0 and request.values.first() == 1
+  }
+
   device = find_device(plant, unit)
   for offset, value in request.values {
     register = request.first + offset
     match device {
       :vessel(index) => plant.command_vessel(index, vessel_command(register, value))
-      :controller => fail Exception.illegal_address
+      :controller => {
+        command = room_command(register, value) else continue
+        plant.command_room(command) catch room.OxygenStillLow(_) { fail Exception.illegal_function }
+      }
     }
   }
 }
@@ -53,6 +62,8 @@ fn controller_input(plant: Plant, register: Int) -> Int? {
   match register {
     0 => plant.vessels.size
     1 => plant.suspects().size
+    2 => plant.room.oxygen / 100_000  // in hundredths of a percent
+    3 => supply_code(plant.room.supply)
     else => suspect_at(plant, register - first_suspect_register)
   }
 }
@@ -62,6 +73,29 @@ fn suspect_at(plant: Plant, position: Int) -> Int? {
   if not (0 <= position < layout.max_address) { return none }
   suspects = plant.suspects()
   if position < suspects.size { suspects[position] } else { 0 }
+}
+
+table supply_code(supply: Supply) -> Int {
+  :open       => 0
+  :cautious   => 1
+  :locked_out => 2
+}
+
+fn room_holding(room: Room, register: Int) -> Int? {
+  match register {
+    0 | 2 => 0  // These are actions, so writing back what was read does nothing.
+    1 => room.ventilation
+    else => none
+  }
+}
+
+fn room_command(register: Int, value: u16) -> RoomCommand? {
+  match register {
+    0 => if parse_flag(value) { :reset } else { none }
+    1 => :set_ventilation(Ventilation.of(value) else fail Exception.illegal_value)
+    2 => :spill(Volume.of(Int(value) * litre) else fail Exception.illegal_value)
+    else => fail Exception.illegal_address
+  }
 }
 
 // ## A vessel
@@ -88,7 +122,7 @@ fn vessel_holding(vessel: Vessel, register: Int) -> Int? {
   }
 }
 
-fn vessel_command(register: Int, value: u16) -> Command {
+fn vessel_command(register: Int, value: u16) -> VesselCommand {
   match register {
     0 => if parse_flag(value) { :open_lid } else { :close_lid }
     1 => :set_heat_leak(HeatLeak.of(value) else fail Exception.illegal_value)

@@ -27,6 +27,8 @@ test "a write to the wrong place, or of a value out of range, is refused" {
   expect set(edit plant, 1, each(3, 0xFFFF), [0, 0]) fails :illegal_address
   expect set(edit plant, 1, 0, [2]) fails :illegal_value
   expect set(edit plant, 1, 1, [each(99, 5_001)]) fails :illegal_value
+  expect set(edit plant, 255, 1, [101]) fails :illegal_value
+  expect set(edit plant, 255, 2, [5_001]) fails :illegal_value
 }
 
 test "a lid that's left open shortens the reserve" {
@@ -48,4 +50,22 @@ test "the controller lists the failing vessels, and not one whose lid is open" {
   expect inputs(plant, 1, 6, 2) == [0, 0]
   expect inputs(plant, 2, 6, 2) == [100, 0]
   expect inputs(plant, 4, 6, 2) == [300, 1]
+}
+
+test "with the fans off, boil-off alone locks the supply out, and only a reset undoes that" {
+  var plant = standard_plant()
+  expect inputs(plant, 255, 2, 2) == [2_090, 0]
+  set(edit plant, 255, 1, [0])
+  plant.run_for(12 * hour)
+  expect inputs(plant, 255, 3) == [1]
+  plant.run_for(6 * hour)
+  expect inputs(plant, 255, 3) == [2]
+  expect set(edit plant, 255, 0, [1]) fails :illegal_function
+
+  set(edit plant, 255, 1, [100])
+  plant.run_for(hour)
+  set(edit plant, 255, 0, holdings(plant, 255, 0, 3))
+  expect inputs(plant, 255, 3) == [2]
+  set(edit plant, 255, 0, [1])
+  expect inputs(plant, 255, 3) == [0]
 }

@@ -17,7 +17,7 @@ type SettleTime = Int where 0 <= it <= lid_settle_time
 // The heat that gets through the walls, as a percentage of what sound insulation lets through.
 pub type HeatLeak = Int where 100 <= it <= 5_000
 
-pub type Command = open_lid | close_lid | set_heat_leak(HeatLeak)
+pub type VesselCommand = open_lid | close_lid | set_heat_leak(HeatLeak)
 
 pub type Vessel {
   pub readonly rating: VesselRating,
@@ -55,7 +55,7 @@ pub fn Vessel.new(rating: VesselRating, branch: Size) -> Vessel {
 // How long the level would take to fall to `mark`, if it went on falling as it is now.
 pub fn Vessel.seconds_until(self, mark: Volume) -> Int { max(@level - mark, 0) / @latest_loss }
 
-pub fn Vessel.apply(edit self, command: Command) {
+pub fn Vessel.apply(edit self, command: VesselCommand) {
   claim @evidence == old @evidence and @level == old @level
 
   match command {
@@ -69,7 +69,8 @@ pub fn Vessel.apply(edit self, command: Command) {
   }
 }
 
-pub fn Vessel.tick(edit self) {
+// Returns what boiled away in this second.
+pub fn Vessel.tick(edit self) -> Volume {
   // All that's ever counted as evidence is the heat that came through the walls.
   spec is_undisturbed = old @settling == 0
   claim @evidence
@@ -95,6 +96,8 @@ pub fn Vessel.tick(edit self) {
     @lid_heat = max(@lid_heat - 1, 0)
     @settling = max(@settling - 1, 0)
   }
+
+  loss
 }
 
 fn Vessel.wall_boil_off(self) -> Volume { @rating.boil_off() * @heat_leak / 100 }

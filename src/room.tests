@@ -1,0 +1,54 @@
+import ./units { litre, minute }
+
+// Each litre that's spilled here makes a thousandth of the room's volume in gas.
+fn sample() -> Room {
+  Room(RoomRating { cubic_metres: 694, air_changes_per_hour: 6 })
+}
+
+fn Room.air_out(edit self, seconds: Int) {
+  for _ in 0..seconds { @tick(0) }
+}
+
+test "a spill dilutes the oxygen, and ventilation brings it back" {
+  var room = sample()
+  room.apply(:spill(100 * litre))
+  expect room.oxygen == 190_000_000
+
+  // One change of air leaves 1/e of the shortfall.
+  room.air_out(10 * minute)
+  expect room.oxygen / 100_000 == 2_020
+  room.air_out(5 * hour)
+  expect room.oxygen == fresh_oxygen
+}
+
+test "a lockout outlasts the low oxygen, and can't be reset before that's over" {
+  var room = sample()
+  room.apply(:set_ventilation(0))
+  room.apply(:spill(100 * litre))
+  room.air_out(hour)
+  expect room.apply(:reset) fails OxygenStillLow {}
+
+  room.apply(:set_ventilation(100))
+  room.air_out(hour)
+  expect room.supply == :locked_out
+  room.apply(:reset)
+  expect room.supply == :open
+}
+
+test "a reset in air that has barely recovered leaves the supply cautious" {
+  var room = sample()
+  room.apply(:spill(100 * litre))
+  room.air_out(4 * minute)
+  room.apply(:reset)
+  expect room.supply == :cautious
+  room.air_out(hour)
+  expect room.supply == :open
+}
+
+test "the thresholds are exact" {
+  expect next_supply(:open, 200_000_000) == :open
+  expect next_supply(:open, each(199_999_999, 195_000_000)) == :cautious
+  expect next_supply(each(:open, :cautious), 194_999_999) == :locked_out
+  expect next_supply(:cautious, 203_999_999) == :cautious
+  expect next_supply(:cautious, 204_000_000) == :open
+}
