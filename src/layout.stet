@@ -1,5 +1,5 @@
 // What is installed: the facts about the plant that never change while it runs.
-import ./units { day, litre, max_litres, millilitre, Volume }
+import ./units { day, litre, max_litres, millilitre, minute, Volume }
 
 // The unit ids that Modbus allows a device behind a gateway.
 pub const max_address = 247
@@ -24,19 +24,37 @@ pub fn VesselRating.minimum(self) -> Volume { @minimum_litres * litre }
 // What boils away in a second, with the lid closed and sound insulation.
 pub fn VesselRating.boil_off(self) -> Volume { @boil_off_ml_per_day * millilitre / day }
 
-pub data Branch { vessels: List<VesselRating> }
+// A pipe's `chill_litres` is the liquid that it turns to gas when it starts at room temperature.
+pub data Branch { chill_litres: Litres, vessels: List<VesselRating> }
 
 pub data RoomRating { cubic_metres: CubicMetres = 400, air_changes_per_hour: AirChanges = 6 }
 
-pub data Layout { room: RoomRating = RoomRating {}, branches: List<Branch> }
+pub data Layout {
+  room: RoomRating = RoomRating {},
+  supply_litres_per_minute: Litres = 10,
+  trunk_chill_litres: Litres = 12,
+  branches: List<Branch>,
+}
+
+// What the supply gives in a second.
+pub fn Layout.flow(self) -> Volume { @supply_litres_per_minute * litre / minute }
 
 // A room of nine vessels on three branches.
 pub fn standard() -> Layout {
   Layout {
     branches: [
-      Branch { vessels: [rated(1, 200, 60, 7), rated(2, 200, 60, 9), rated(3, 300, 90, 12)] },
-      Branch { vessels: [rated(4, 120, 40, 5), rated(5, 160, 50, 8), rated(6, 200, 60, 6)] },
-      Branch { vessels: [rated(7, 50, 15, 3), rated(8, 70, 20, 5), rated(9, 120, 40, 6)] },
+      Branch {
+        chill_litres: 4,
+        vessels: [rated(1, 200, 60, 7), rated(2, 200, 60, 9), rated(3, 300, 90, 12)],
+      },
+      Branch {
+        chill_litres: 6,
+        vessels: [rated(4, 120, 40, 5), rated(5, 160, 50, 8), rated(6, 200, 60, 6)],
+      },
+      Branch {
+        chill_litres: 8,
+        vessels: [rated(7, 50, 15, 3), rated(8, 70, 20, 5), rated(9, 120, 40, 6)],
+      },
     ],
   }
 }

@@ -24,7 +24,7 @@ pub fn read(plant: Plant, unit: u8, request: Read) -> List<u16> {
   for offset in 0..request.count {
     register = request.first + offset
     value = match (device, request.bank) {
-      (:vessel(index), :input) => vessel_input(plant.vessels[index], register)
+      (:vessel(index), :input) => vessel_input(plant, index, register)
       (:vessel(index), :holding) => vessel_holding(plant.vessels[index], register)
       (:controller, :input) => controller_input(plant, register)
       (:controller, :holding) => room_holding(plant.room, register)
@@ -64,6 +64,14 @@ fn controller_input(plant: Plant, register: Int) -> Int? {
     1 => plant.suspects().size
     2 => plant.room.oxygen / 100_000  // in hundredths of a percent
     3 => supply_code(plant.room.supply)
+    4 => plant.vessels.count(vessel => vessel.is_below_minimum())
+    5 => plant.open_valves().count(is_open => is_open)
+    6 => high_word(plant.seconds)
+    7 => low_word(plant.seconds)
+    8 => high_word(plant.delivered / litre)
+    9 => low_word(plant.delivered / litre)
+    10 => high_word(plant.vented / litre)
+    11 => low_word(plant.vented / litre)
     else => suspect_at(plant, register - first_suspect_register)
   }
 }
@@ -100,7 +108,8 @@ fn room_command(register: Int, value: u16) -> RoomCommand? {
 
 // ## A vessel
 
-fn vessel_input(vessel: Vessel, register: Int) -> Int? {
+fn vessel_input(plant: Plant, index: Size, register: Int) -> Int? {
+  vessel = plant.vessels[index]
   match register {
     0 => decilitres(vessel.level)
     1 => decilitres(vessel.rating.capacity())
@@ -110,8 +119,27 @@ fn vessel_input(vessel: Vessel, register: Int) -> Int? {
     5 => tenths_of_hours(vessel.seconds_until(vessel.rating.minimum()))
     6 => vessel.evidence.last_hour_percent else 0
     7 => flag(vessel.evidence.is_suspect())
+    8 => flag(vessel.is_below_minimum())
+    9 => fill_state(plant, index).code
+    10 => 100 * plant.pipe.chill_cost(vessel.branch) / plant.pipe.full_chill_cost(vessel.branch)
     else => none
   }
+}
+
+table FillState | code: Int {
+  idle          | 0
+  waiting       | 1
+  chilling      | 2
+  filling       | 3
+}
+
+fn fill_state(plant: Plant, index: Size) -> FillState {
+  vessel = plant.vessels[index]
+  if plant.open_valves()[index] {
+    return if plant.pipe.chill_cost(vessel.branch) > 0 { :chilling } else { :filling }
+  }
+
+  if vessel.demand is :idle { :idle } else { :waiting }
 }
 
 fn vessel_holding(vessel: Vessel, register: Int) -> Int? {
@@ -140,6 +168,11 @@ fn parse_flag(value: u16) -> Bool {
   if value > 1 { fail Exception.illegal_value }
   value == 1
 }
+
+// A counter takes two registers, and rolls over as a meter does.
+fn high_word(counter: i128) -> Int { u16.wrap(counter >> 16) }
+
+fn low_word(counter: i128) -> Int { u16.wrap(counter) }
 
 fn decilitres(volume: Volume) -> Int { volume * 10 / litre }
 

@@ -17,12 +17,17 @@ type SettleTime = Int where 0 <= it <= lid_settle_time
 // The heat that gets through the walls, as a percentage of what sound insulation lets through.
 pub type HeatLeak = Int where 100 <= it <= 5_000
 
+// A vessel that's grouped stays so until it's full.
+pub type Demand = idle | grouped
+
 pub type VesselCommand = open_lid | close_lid | set_heat_leak(HeatLeak)
 
 pub type Vessel {
   pub readonly rating: VesselRating,
   pub readonly branch: Size,  // counted from 0
   pub readonly level: Volume,
+  pub readonly inflow: Volume = 0,  // in the last second
+  pub readonly demand: Demand = :idle,
   pub readonly heat_leak: HeatLeak = 100,
   pub readonly is_lid_open: Bool = false,
   lid_heat: FadeTime = 0,    // the seconds until the heat that came in by the lid is gone
@@ -52,6 +57,16 @@ pub fn Vessel.new(rating: VesselRating, branch: Size) -> Vessel {
   Vessel { rating, branch, level: rating.capacity(), latest_loss: rating.boil_off() }
 }
 
+pub fn Vessel.is_below_minimum(self) -> Bool {
+  claim result == (@level < @rating.minimum_litres * 1_000_000_000)
+
+  @level < @rating.minimum()
+}
+
+pub fn Vessel.headroom(self) -> Volume { @rating.capacity() - @level }
+
+pub fn Vessel.join_group(edit self) { @demand = :grouped }
+
 // How long the level would take to fall to `mark`, if it went on falling as it is now.
 pub fn Vessel.seconds_until(self, mark: Volume) -> Int { max(@level - mark, 0) / @latest_loss }
 
@@ -70,9 +85,13 @@ pub fn Vessel.apply(edit self, command: VesselCommand) {
 }
 
 // Returns what boiled away in this second.
-pub fn Vessel.tick(edit self) -> Volume {
+pub fn Vessel.tick(edit self, inflow: Volume) -> Volume {
+  proved require inflow <= @headroom()
+
+  claim @level == old @level + inflow - result and @inflow == inflow
+
   // All that's ever counted as evidence is the heat that came through the walls.
-  spec is_undisturbed = old @settling == 0
+  spec is_undisturbed = old @settling == 0 and inflow == 0
   claim @evidence
     == if is_undisturbed and @level > 0 {
       (old @evidence).with_second(@heat_leak)
@@ -80,12 +99,16 @@ pub fn Vessel.tick(edit self) -> Volume {
       old @evidence
     }
 
+  @inflow = inflow
+  @level += inflow
+  if @level == @rating.capacity() { @demand = :idle }
+
   loss = min(@wall_boil_off() + @lid_boil_off(), @level)
   @level -= loss
 
-  // This goes by what a level gauge and a lid switch could tell, and never by `heat_leak`. A dry
-  // vessel loses nothing, which says nothing good about its insulation.
-  if @level > 0 {
+  // This goes by what a level gauge and a lid switch could tell, and never by `heat_leak`. A fill
+  // hides the loss, and a dry vessel loses nothing, which says nothing good about its insulation.
+  if inflow == 0 and @level > 0 {
     @latest_loss = loss
     if @settling == 0 {
       @evidence = @evidence.with_second((loss * 100).ceil_div(@rating.boil_off()))

@@ -13,7 +13,7 @@ fn sample() -> Vessel {
 }
 
 fn Vessel.stand(edit self, seconds: Int) {
-  for _ in 0..seconds { _ = @tick() }
+  for _ in 0..seconds { _ = @tick(0) }
 }
 
 test "liquid boils away at the rated pace, and the reserve counts down with it" {

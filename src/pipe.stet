@@ -1,0 +1,70 @@
+// The shared pipe: a trunk from the supply, and the branches that leave its far end.
+import server/store
+import ./layout { Layout }
+import ./units { litre, minute, Volume }
+
+// An idle section gets 63% of the way back to room temperature in this time.
+const warming_time = 45 * minute
+
+// A section's warmth is the liquid that it would turn to gas before it let any through.
+type Section { full_warmth: Volume, warmth: Volume, is_carrying: Bool = false }
+  where warmth <= full_warmth
+
+pub Section is store.Row
+
+fn Section.new(full_warmth: Volume) -> Section { Section { full_warmth, warmth: full_warmth } }
+
+// Returns how much of the liquid comes out of the far end.
+fn Section.carry(edit self, liquid: Volume) -> Volume {
+  boiled = min(liquid, @warmth)
+  @warmth -= boiled
+  @is_carrying = true
+  liquid - boiled
+}
+
+fn Section.tick(edit self) {
+  if not @is_carrying { @warmth += (@full_warmth - @warmth).ceil_div(warming_time) }
+  @is_carrying = false
+}
+
+pub type Pipe { trunk: Section, branches: List<Section> }
+  claim every method { @branch_count() == old @branch_count() }
+
+pub Pipe is store.Row
+
+pub fn Pipe.new(layout: Layout) -> Pipe {
+  Pipe {
+    trunk: Section(layout.trunk_chill_litres * litre),
+    branches: layout.branches.map(branch => Section(branch.chill_litres * litre)),
+  }
+}
+
+pub fn Pipe.branch_count(self) -> Size { @branches.size }
+
+// The liquid that would turn to gas before any reached a vessel on this branch.
+pub fn Pipe.chill_cost(self, branch: Size) -> Size { @trunk.warmth + @branches[branch].warmth }
+
+// The same, if the whole way were at room temperature.
+pub fn Pipe.full_chill_cost(self, branch: Size) -> Size {
+  @trunk.full_warmth + @branches[branch].full_warmth
+}
+
+pub fn Pipe.is_cold(self, branch: Size) -> Bool {
+  10 * @chill_cost(branch) <= @full_chill_cost(branch)
+}
+
+// Sends liquid toward a branch, and returns how much arrives. The rest is vented into the room.
+pub fn Pipe.carry(edit self, branch: Size, liquid: Volume) -> Volume {
+  // Every drop either arrives or chills the pipe, and none arrives through a warm one.
+  claim liquid == result + old @chill_cost(branch) - @chill_cost(branch)
+  claim result == max(liquid - old @chill_cost(branch), 0)
+
+  past_trunk = @trunk.carry(liquid)
+  @branches[branch].carry(past_trunk)
+}
+
+// Ends a second, in which the sections that carried nothing have warmed.
+pub fn Pipe.tick(edit self) {
+  @trunk.tick()
+  for edit section in @branches { section.tick() }
+}

@@ -1,0 +1,75 @@
+import ./layout { Branch, RoomRating, VesselRating }
+import ./units { hour, litre, minute }
+
+fn rated(address: Address, capacity_litres: layout.Litres) -> VesselRating {
+  VesselRating { address, capacity_litres, minimum_litres: 20, boil_off_ml_per_day: 8_640 }
+}
+
+// Vessels 0 and 1 share a branch, and vessel 2 has another. Each holds 120 litres, with a minimum
+// of 20. The supply gives a litre in five seconds, and the trunk and each branch take 12 to chill.
+fn with_levels(litres: [Int], cubic_metres: layout.CubicMetres = 5_000) -> Plant {
+  var plant = Plant(Layout {
+    room: RoomRating { cubic_metres },
+    supply_litres_per_minute: 12,
+    trunk_chill_litres: 12,
+    branches: [
+      Branch { chill_litres: 12, vessels: [rated(1, 120), rated(2, 120)] },
+      Branch { chill_litres: 12, vessels: [rated(3, 120)] },
+    ],
+  })
+
+  for index, level in litres {
+    while plant.vessels[index].level > level * litre { _ = plant.vessels[index].tick(0) }
+  }
+
+  plant
+}
+
+// To the nearest litre.
+fn Plant.levels(self) -> List<Int> { @vessels.map(vessel => (vessel.level + litre / 2) / litre) }
+
+test "a vessel below its minimum is filled to the top, once the pipe is chilled" {
+  var plant = with_levels([12, 120, 120])
+  expect plant.open_valves() == [true, false, false]
+  plant.run_for(2 * minute)
+  expect plant.levels() == [12, 120, 120]
+  plant.run_for(minute)
+  expect plant.levels() == [24, 120, 120]
+
+  plant.run_for(9 * minute)
+  expect plant.levels() == [120, 120, 120]
+  expect plant.open_valves() == [false, false, false]
+  expect plant.delivered / litre == 108
+  expect plant.vented == 24 * litre
+}
+
+test "vessels below their minimum share the supply, and a fill in progress gives way" {
+  var plant = with_levels([19, 5, 120])
+  expect plant.open_valves() == [true, true, false]
+  plant.run_for(3 * minute)
+  expect plant.levels() == [20, 16, 120]
+  expect plant.open_valves() == [false, true, false]
+  plant.run_for(20 * minute)
+  expect plant.levels() == [120, 120, 120]
+}
+
+test "a lockout stops even an urgent fill, which carries on after the reset" {
+  var plant = with_levels([5, 120, 120])
+  plant.run_for(3 * minute)
+  plant.command_room(:spill(1_000 * litre))
+  plant.run_for(3 * hour)
+  expect plant.levels() == [16, 119, 119]
+  expect plant.delivered + plant.vented == 36 * litre
+
+  plant.command_room(:reset)
+  plant.run_for(15 * minute)
+  expect plant.levels() == [120, 119, 119]
+}
+
+test "in a small room, the gas from chilling the pipe trips the lockout" {
+  var plant = with_levels([5, 120, 120], cubic_metres: 50)
+  plant.run_for(hour)
+  expect plant.room.is_locked_out()
+  expect plant.vented / litre == 5
+  expect plant.delivered == 0
+}
