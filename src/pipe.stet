@@ -44,6 +44,9 @@ pub fn Pipe.branch_count(self) -> Size { @branches.size }
 // The liquid that would turn to gas before any reached a vessel on this branch.
 pub fn Pipe.chill_cost(self, branch: Size) -> Size { @trunk.warmth + @branches[branch].warmth }
 
+// The same, if the trunk were already cold.
+pub fn Pipe.branch_chill_cost(self, branch: Size) -> Size { @branches[branch].warmth }
+
 // The same, if the whole way were at room temperature.
 pub fn Pipe.full_chill_cost(self, branch: Size) -> Size {
   @trunk.full_warmth + @branches[branch].full_warmth

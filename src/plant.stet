@@ -1,5 +1,6 @@
 // The whole simulated installation.
 import server/store
+import ./grouping
 import ./layout { Address, Layout }
 import ./pipe { Pipe }
 import ./room { Room, RoomCommand }
@@ -57,10 +58,7 @@ pub fn Plant.run_for(edit self, seconds: Size) {
 }
 
 fn Plant.tick(edit self) {
-  for edit vessel in @vessels {
-    if vessel.is_below_minimum() { vessel.join_group() }
-  }
-
+  grouping.extend_group(edit @vessels, @pipe)
   boiled = @move_liquid()
   @pipe.tick()
   @room.tick(boiled)

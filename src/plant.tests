@@ -1,5 +1,5 @@
 import ./layout { Branch, RoomRating, VesselRating }
-import ./units { hour, litre, minute }
+import ./units { day, hour, litre, minute }
 
 fn rated(address: Address, capacity_litres: layout.Litres) -> VesselRating {
   VesselRating { address, capacity_litres, minimum_litres: 20, boil_off_ml_per_day: 8_640 }
@@ -72,4 +72,76 @@ test "in a small room, the gas from chilling the pipe trips the lockout" {
   expect plant.room.is_locked_out()
   expect plant.vented / litre == 5
   expect plant.delivered == 0
+}
+
+test "nothing is filled through a warm pipe until a vessel is due" {
+  var plant = with_levels([31, 31, 31])
+  plant.run_for(2 * hour)
+  expect plant.vented == 0
+  plant.run_for(2 * hour)
+  expect plant.levels() == [120, 120, 120]
+  expect plant.vented == 36 * litre
+}
+
+test "a neighbour joins for a top-up that wouldn't be worth chilling another branch for" {
+  var plant = with_levels([29, 100, 100])
+  plant.run_for(20 * minute)
+  expect plant.levels() == [120, 120, 100]
+  expect plant.vented == 24 * litre
+}
+
+test "another branch joins if it needs enough, and a nearly full neighbour doesn't" {
+  var plant = with_levels([29, 115, 70])
+  plant.run_for(20 * minute)
+  expect plant.levels() == [120, 115, 120]
+}
+
+test "a vessel below its minimum on a warm branch goes ahead of a group on a cold one" {
+  var plant = with_levels([29, 50, 120])
+  plant.run_for(3 * minute)
+  expect plant.levels() == [35, 56, 120]
+
+  while not plant.vessels[2].is_below_minimum() { _ = plant.vessels[2].tick(0) }
+  plant.run_for(minute + 1)
+  expect not plant.vessels[2].is_below_minimum()
+  expect plant.levels() == [35, 56, 20]
+}
+
+test "a group pauses its chilling for the air to clear, and so doesn't trip the lockout" {
+  var plant = with_levels([29, 50, 50], cubic_metres: 150)
+  plant.run_for(minute)
+  expect plant.room.supply == :cautious
+  expect plant.open_valves() == [false, false, false]
+
+  plant.run_for(2 * hour)
+  expect not plant.room.is_locked_out()
+  expect plant.levels().all(level => level >= 119)
+}
+
+test "a group chills one branch at a time" {
+  var plant = with_levels([29, 50, 50])
+  plant.run_for(minute)
+  expect plant.open_valves() == [true, true, false]
+  plant.run_for(minute)
+  expect plant.open_valves() == [true, true, true]
+}
+
+test "over two months, grouping saves two thirds of the waste, and no vessel runs low" {
+  set_time_limit(120s)
+  var plant = Plant(layout.standard())
+  for _ in 0..60 * day / minute {
+    plant.run_for(minute)
+    expect not plant.vessels.any(vessel => vessel.is_below_minimum())
+  }
+
+  // Filled alone, each vessel would need a warm pipe chilled whenever it reached its minimum.
+  waste_alone = plant.vessels.sum(vessel => {
+    rating = vessel.rating
+    fills = plant.seconds * rating.boil_off() / (rating.capacity() - rating.minimum())
+    fills * plant.pipe.full_chill_cost(vessel.branch)
+  })
+
+  expect 3 * plant.vented < waste_alone
+  expect not plant.room.is_locked_out()
+  expect plant.suspects() == []
 }

@@ -15,14 +15,31 @@ pub fn decide(vessels: [Vessel], pipe: Pipe, supply: Supply) -> List<Bool> {
     every index, vessel in vessels { result[index] == vessel.is_below_minimum() }
   }
 
-  is_emergency = vessels.any(vessel => vessel.is_below_minimum())
-  vessels.map(vessel => is_valve_open(vessel, pipe, supply, is_emergency))
+  if supply is :locked_out { return List.filled(vessels.size, false) }
+  if vessels.any(vessel => vessel.is_below_minimum()) {
+    return vessels.map(vessel => vessel.is_below_minimum())
+  }
+
+  // A fill through a cold pipe makes little gas, so it goes on even while the supply is cautious.
+  chilling = if supply is :open { branch_to_chill(vessels, pipe) } else { none }
+  vessels.map(
+    vessel => vessel.demand is :grouped
+      and (pipe.is_cold(vessel.branch) or chilling == vessel.branch)
+  )
 }
 
-fn is_valve_open(vessel: Vessel, pipe: Pipe, supply: Supply, is_emergency: Bool) -> Bool {
-  if supply is :locked_out { return false }
-  if is_emergency { return vessel.is_below_minimum() }
+// A group chills one branch at a time, coldest first. With several at once, it could spend all the
+// oxygen that the room can spare before any liquid got through.
+fn branch_to_chill(vessels: [Vessel], pipe: Pipe) -> Size? {
+  var coldest: Size? = none
+  for vessel in vessels {
+    if vessel.demand is not :grouped or pipe.is_cold(vessel.branch) { continue }
+    if coldest is some(branch) and pipe.chill_cost(branch) <= pipe.chill_cost(vessel.branch) {
+      continue
+    }
 
-  // A fill through a cold pipe makes almost no gas, so it's safe even when the air is thin.
-  vessel.demand is :grouped and (supply is :open or pipe.is_cold(vessel.branch))
+    coldest = vessel.branch
+  }
+
+  coldest
 }
