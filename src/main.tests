@@ -176,3 +176,17 @@ test "a reset that races a spill never leaves the supply open" {
     expect input("monitor", controller, supply_register) == locked_out
   })
 }
+
+test "fills that several clients request at once all happen, for one chill of their branch" {
+  with_server(speed: 600, () => {
+    wait(1.1s)  // The vessels start full, with nothing to request.
+    confirmed =
+      simulate(only: [], () => tasks.map_index(3, i => set("client-{i}", u8(i + 1), 2, 1)))
+    expect confirmed == [true, true, true]
+    for unit in [u8(1), 2, 3] { expect holding("monitor", unit, 2) == 1 }
+
+    wait(3s)
+    for unit in [u8(1), 2, 3] { expect holding("monitor", unit, 2) == 0 }
+    expect input("monitor", controller, 11) == 16
+  })
+}

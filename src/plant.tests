@@ -126,6 +126,36 @@ test "a group chills one branch at a time" {
   expect plant.open_valves() == [true, true, true]
 }
 
+test "requests made close together share one chill, however often they're repeated" {
+  var plant = with_levels([115, 120, 115])
+  for minutes in 0..20 {
+    if minutes < 16 { plant.command_vessel(0, :request_fill) }
+    if minutes == 14 { plant.command_vessel(2, :request_fill) }
+    plant.run_for(minute)
+  }
+
+  expect plant.levels() == [120, 120, 120]
+  expect plant.vented / litre == 36
+}
+
+test "a request doesn't wait if its pipe is still cold" {
+  var plant = with_levels([29, 115, 120])
+  plant.run_for(11 * minute)
+  expect plant.open_valves() == [false, false, false]
+  plant.command_vessel(1, :request_fill)
+  plant.run_for(minute)
+  expect plant.levels() == [120, 120, 120]
+}
+
+test "withdrawing stops a request, but not a fill that the vessel needs" {
+  var plant = with_levels([10, 120, 115])
+  plant.run_for(3 * minute)
+  plant.command_vessel(2, :request_fill)
+  for index in [0, 2] { plant.command_vessel(index, :withdraw_request) }
+  plant.run_for(hour)
+  expect plant.levels() == [120, 120, 115]
+}
+
 test "over two months, grouping saves two thirds of the waste, and no vessel runs low" {
   set_time_limit(120s)
   var plant = Plant(layout.standard())

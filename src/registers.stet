@@ -146,6 +146,7 @@ fn vessel_holding(vessel: Vessel, register: Int) -> Int? {
   match register {
     0 => flag(vessel.is_lid_open)
     1 => vessel.heat_leak
+    2 => flag(vessel.demand is not :idle)
     else => none
   }
 }
@@ -154,6 +155,7 @@ fn vessel_command(register: Int, value: u16) -> VesselCommand {
   match register {
     0 => if parse_flag(value) { :open_lid } else { :close_lid }
     1 => :set_heat_leak(HeatLeak.of(value) else fail Exception.illegal_value)
+    2 => if parse_flag(value) { :request_fill } else { :withdraw_request }
     else => fail Exception.illegal_address
   }
 }

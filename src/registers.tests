@@ -1,4 +1,4 @@
-import ./units { hour }
+import ./units { hour, minute }
 
 fn standard_plant() -> Plant { Plant(layout.standard()) }
 
@@ -68,4 +68,33 @@ test "with the fans off, boil-off alone locks the supply out, and only a reset u
   expect inputs(plant, 255, 3) == [2]
   set(edit plant, 255, 0, [1])
   expect inputs(plant, 255, 3) == [0]
+}
+
+test "a requested fill waits for company, chills the pipe, and fills the vessel" {
+  var plant = standard_plant()
+  plant.run_for(24 * hour)
+  expect inputs(plant, 3, 9, 2) == [0, 100]
+  set(edit plant, 3, 2, [1])
+  plant.run_for(15 * minute)
+  expect inputs(plant, 3, 9, 2) == [1, 100]
+  plant.run_for(48)
+  expect inputs(plant, 3, 9, 2) == [2, 50]
+  plant.run_for(minute)
+  expect inputs(plant, 3, 9, 2) == [3, 0]
+  expect inputs(plant, 255, 4, 2) == [0, 1]
+  expect holdings(plant, 3, 2) == [1]
+
+  plant.run_for(192)
+  expect inputs(plant, 3, 0) == [2_999]
+  expect holdings(plant, 3, 2) == [0]
+  expect inputs(plant, 255, 6, 6) == [1, 22_064, 0, 12, 0, 16]  // 87,600 seconds have passed.
+}
+
+test "a vessel that runs low during a lockout is reported as low and waiting" {
+  var plant = standard_plant()
+  set(edit plant, 255, 2, [100])
+  set(edit plant, 7, 1, [5_000])
+  plant.run_for(6 * hour)
+  expect inputs(plant, 7, 8, 2) == [1, 1]
+  expect inputs(plant, 255, 3, 3) == [2, 1, 0]
 }

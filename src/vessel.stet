@@ -11,6 +11,10 @@ const lid_fade_time = 10 * minute
 // Boil-off isn't evidence until the lid has been closed for this long.
 const lid_settle_time = 15 * minute
 
+// How long a requested fill waits for company, before it starts a group of its own.
+const request_wait_time = 15 * minute
+
+type WaitTime = Int where 0 <= it <= request_wait_time
 type FadeTime = Int where 0 <= it <= lid_fade_time
 type SettleTime = Int where 0 <= it <= lid_settle_time
 
@@ -18,9 +22,14 @@ type SettleTime = Int where 0 <= it <= lid_settle_time
 pub type HeatLeak = Int where 100 <= it <= 5_000
 
 // A vessel that's grouped stays so until it's full.
-pub type Demand = idle | grouped
+pub type Demand = idle | requested(seconds_left: WaitTime) | grouped
 
-pub type VesselCommand = open_lid | close_lid | set_heat_leak(HeatLeak)
+pub type VesselCommand =
+  | request_fill
+  | withdraw_request
+  | open_lid
+  | close_lid
+  | set_heat_leak(HeatLeak)
 
 pub type Vessel {
   pub readonly rating: VesselRating,
@@ -74,6 +83,9 @@ pub fn Vessel.apply(edit self, command: VesselCommand) {
   claim @evidence == old @evidence and @level == old @level
 
   match command {
+    // Asking again mustn't restart the wait, or a client that asks at every poll would starve.
+    :request_fill => if @demand is :idle { @demand = :requested(request_wait_time) }
+    :withdraw_request => if @demand is :requested(_) { @demand = :idle }
     :open_lid => {
       @is_lid_open = true
       @lid_heat = lid_fade_time
@@ -102,6 +114,7 @@ pub fn Vessel.tick(edit self, inflow: Volume) -> Volume {
   @inflow = inflow
   @level += inflow
   if @level == @rating.capacity() { @demand = :idle }
+  if @demand is :requested(left) and left > 0 { @demand = :requested(left - 1) }
 
   loss = min(@wall_boil_off() + @lid_boil_off(), @level)
   @level -= loss
