@@ -1,4 +1,5 @@
 // What is installed: the facts about the plant that never change while it runs.
+import json { Json }
 import ./units { day, litre, max_litres, millilitre, minute, Volume }
 
 // The unit ids that Modbus allows a device behind a gateway.
@@ -26,6 +27,7 @@ pub fn VesselRating.boil_off(self) -> Volume { @boil_off_ml_per_day * millilitre
 
 // A pipe's `chill_litres` is the liquid that it turns to gas when it starts at room temperature.
 pub data Branch { chill_litres: Litres, vessels: List<VesselRating> }
+  where not vessels.is_empty(), "a branch must have a vessel"
 
 pub data RoomRating { cubic_metres: CubicMetres = 400, air_changes_per_hour: AirChanges = 6 }
 
@@ -34,6 +36,15 @@ pub data Layout {
   supply_litres_per_minute: Litres = 10,
   trunk_chill_litres: Litres = 12,
   branches: List<Branch>,
+}
+  where not branches.is_empty(), "there must be a branch",
+    has_distinct_addresses(branches), "no two vessels may have the same address"
+
+pub Layout is Json
+
+fn has_distinct_addresses(branches: [Branch]) -> Bool {
+  addresses = branches.flat_map(branch => branch.vessels.map(vessel => vessel.address))
+  Set.of(addresses).size == addresses.size
 }
 
 // What the supply gives in a second.

@@ -1,12 +1,16 @@
-// fill-line --listen HOST:PORT [--data DIR] [--speed N]
+// fill-line --listen HOST:PORT [--data DIR] [--layout FILE] [--speed N]
 //
 // Simulates sample vessels on one liquid nitrogen pipe, and serves them over Modbus TCP.
 import cli
 import net
+import settings
 import system
 import tasks
+import server/config
 import server/listener
+import server/rules
 import server/saved_state
+import ./layout { Layout }
 import ./pacer
 import ./state { database }
 import ./talk
@@ -14,7 +18,26 @@ import ./talk
 data Options is cli.Cli {
   listen: net.Address,     // where clients connect
   data: cli.File?,         // the folder that the plant is saved in (data by default)
+  layout: cli.File?,       // a JSON file that describes the room, the pipe and the vessels
   speed: pacer.Speed = 1,  // simulated seconds to each real second
+}
+
+fn read_layout() -> Layout? {
+  settings.load(() => {
+    file = try cli.given<Options>().layout
+    some(settings.read_json<Layout>(file.path()))
+  })
+}
+
+fn install(given: Layout?) {
+  chosen = given else layout.standard()
+  database.change(rules.no_caller(), (state, _) => state.install(chosen))
+  if given is not none and database.state().plant.layout != chosen {
+    fail config.exit_error(
+      2,
+      "the saved plant has a different layout, so choose another --data folder",
+    )
+  }
 }
 
 fn serve(address: net.Address, speed: pacer.Speed) {
@@ -35,8 +58,10 @@ fn serve(address: net.Address, speed: pacer.Speed) {
 fn main() {
   system.private_file_modes()
   options = cli.read<Options>("fill-line")
+  given_layout = read_layout()
   data: Path = options.data?.path() else "data"
   with saved_state.Store = database.open_in(data, saved_state.Options {}) {
+    install(given_layout)
     database.upkeep().run(() => serve(options.listen, options.speed))
   }
 }

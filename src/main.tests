@@ -190,3 +190,31 @@ test "fills that several clients request at once all happen, for one chill of th
     expect input("monitor", controller, 11) == 16
   })
 }
+
+fn one_vessel_at(address: Int) -> Text {
+  vessel = `{"capacity_litres":35,"minimum_litres":9,"boil_off_ml_per_day":300,"address":`
+  `{"branches":[{"chill_litres":3,"vessels":[` + vessel + "{address}" + `}]}]}`
+}
+
+test "a layout file chooses the vessels, and a different one can't replace a saved plant" {
+  scenarios.run(
+    main,
+    autostart: false,
+    files: [("five.json", one_vessel_at(5)), ("six.json", one_vessel_at(6))],
+    () => {
+      start(["--listen", "127.0.0.1:8090", "--layout", "five.json"])
+      expect input("first", controller, 0) == 1
+      expect input("first", 5, 1) == 350
+      expect set("first", controller, spill_register, 100)
+      send_sigterm()
+
+      since = checkpoint()
+      start(["--listen", "127.0.0.1:8090", "--layout", "six.json"])
+      expect since.exit_codes() == [2]
+
+      start(["--listen", "127.0.0.1:8090"])
+      expect input("third", 5, 1) == 350
+      expect input("third", controller, supply_register) == locked_out
+    },
+  )
+}
