@@ -5,6 +5,9 @@ import ./vessel { Vessel }
 // Adds to the group each vessel that's worth filling now. One that joins makes it cheaper for its
 // neighbours to, so a group grows over a few seconds.
 pub fn extend_group(edit vessels: [Vessel], pipe: Pipe) {
+  // Grouping changes nothing but what each vessel is waiting for.
+  claim every index, vessel in vessels { vessel.differs_only_in_demand((old vessels)[index]) }
+
   var is_branch_booked = List.filled(pipe.branch_count(), false)
   for vessel in vessels {
     if vessel.demand is :grouped { is_branch_booked[vessel.branch] = true }

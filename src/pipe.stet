@@ -56,11 +56,21 @@ pub fn Pipe.is_cold(self, branch: Size) -> Bool {
   10 * @chill_cost(branch) <= @full_chill_cost(branch)
 }
 
+// Whether liquid has been sent toward this branch in the current second.
+pub spec fn Pipe.is_carrying(self, branch: Size) -> Bool {
+  branch < @branches.size and @trunk.is_carrying and @branches[branch].is_carrying
+}
+
 // Sends liquid toward a branch, and returns how much arrives. The rest is vented into the room.
 pub fn Pipe.carry(edit self, branch: Size, liquid: Volume) -> Volume {
   // Every drop either arrives or chills the pipe, and none arrives through a warm one.
   claim liquid == result + old @chill_cost(branch) - @chill_cost(branch)
   claim result == max(liquid - old @chill_cost(branch), 0)
+  claim @is_carrying(branch)
+  claim every other in 0..@branch_count() {
+    @chill_cost(other) <= (old self).chill_cost(other)
+      and (@is_carrying(other) or not (old self).is_carrying(other))
+  }
 
   past_trunk = @trunk.carry(liquid)
   @branches[branch].carry(past_trunk)
@@ -68,6 +78,10 @@ pub fn Pipe.carry(edit self, branch: Size, liquid: Volume) -> Volume {
 
 // Ends a second, in which the sections that carried nothing have warmed.
 pub fn Pipe.tick(edit self) {
+  claim every branch in 0..@branch_count() {
+    if (old self).is_carrying(branch) { @chill_cost(branch) == (old self).chill_cost(branch) }
+  }
+
   @trunk.tick()
   for edit section in @branches { section.tick() }
 }

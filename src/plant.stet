@@ -1,10 +1,9 @@
 // The whole simulated installation.
 import server/store
 import ./grouping
-import ./layout { Address, Layout }
+import ./layout { Address, Layout, max_address }
 import ./pipe { Pipe }
 import ./room { Room, RoomCommand }
-import ./units { Volume }
 import ./valves
 import ./vessel { VesselCommand, Vessel }
 
@@ -16,7 +15,7 @@ pub type Plant {
   pub readonly seconds: Int = 0,     // the simulated time that has passed
   pub readonly delivered: i128 = 0,  // all the liquid that has reached a vessel
   pub readonly vented: i128 = 0,     // all the liquid that has gone on chilling the pipe
-}
+} where vessels.size <= max_address
   // Neither time nor anything that's done to a vessel ends a lockout.
   claim every method except [command_room] {
     if old @room.is_locked_out() { @room.is_locked_out() }
@@ -57,21 +56,62 @@ pub fn Plant.run_for(edit self, seconds: Size) {
   for _ in 0..seconds { @tick() }
 }
 
-fn Plant.tick(edit self) {
-  grouping.extend_group(edit @vessels, @pipe)
-  boiled = @move_liquid()
-  @pipe.tick()
-  @room.tick(boiled)
-  @seconds += 1
+// Liquid has reached the vessel in this second, or else its pipe has got colder.
+spec fn is_served(vessel: Vessel, pipe: Pipe, pipe_before: Pipe) -> Bool {
+  vessel.inflow > 0 or pipe.chill_cost(vessel.branch) < pipe_before.chill_cost(vessel.branch)
 }
 
-// Shares a second's supply equally among the open valves, and lets each vessel boil for a second.
-// Returns all the liquid that turned to gas.
-fn Plant.move_liquid(edit self) -> Size {
+// Simulates one second, in which the supply is shared equally among the open valves.
+fn Plant.tick(edit self) {
+  spec before = old self
+
+  claim @vessels.size == before.vessels.size
+
+  // During a lockout, no nitrogen is drawn and none reaches a vessel.
+  claim if before.room.is_locked_out() {
+    @delivered == before.delivered
+      and @vented == before.vented
+      and every vessel in @vessels { vessel.inflow == 0 }
+  }
+
+  // Otherwise a vessel is served in every second that it begins below its minimum.
+  claim before.room.is_locked_out() or every index, vessel in before.vessels {
+    if vessel.is_below_minimum() { is_served(@vessels[index], @pipe, before.pipe) }
+  }
+
+  // Meanwhile, not a drop goes to a vessel that has its minimum.
+  claim if before.vessels.any(vessel => vessel.is_below_minimum()) {
+    every index, vessel in before.vessels {
+      vessel.is_below_minimum() or @vessels[index].inflow == 0
+    }
+  }
+
+  // What's counted as delivered is exactly what the vessels received.
+  claim @delivered == before.delivered + @vessels.sum(vessel => vessel.inflow)
+
+  grouping.extend_group(edit @vessels, @pipe)
   is_open = @open_valves()
   open_count = is_open.count(each => each)
   var boiled = 0
   for index in 0..@vessels.size {
+    invariant @vessels.size == before.vessels.size
+    invariant @pipe.branch_count() == before.pipe.branch_count()
+    invariant @delivered == before.delivered + @vessels[..index].sum(vessel => vessel.inflow)
+    invariant every later in index..@vessels.size {
+      @vessels[later].differs_only_in_demand(before.vessels[later])
+    }
+
+    invariant every branch in 0..@pipe.branch_count() {
+      @pipe.chill_cost(branch) <= before.pipe.chill_cost(branch)
+    }
+
+    invariant every done in 0..index { is_open[done] or @vessels[done].inflow == 0 }
+    invariant every done in 0..index {
+      if is_open[done] and before.vessels[done].is_below_minimum() {
+        @pipe.is_carrying(@vessels[done].branch) and is_served(@vessels[done], @pipe, before.pipe)
+      }
+    }
+
     var inflow = 0
     if is_open[index] {
       share = @layout.flow() / open_count
@@ -87,5 +127,7 @@ fn Plant.move_liquid(edit self) -> Size {
     boiled += @vessels[index].tick(inflow)
   }
 
-  boiled
+  @pipe.tick()
+  @room.tick(boiled)
+  @seconds += 1
 }

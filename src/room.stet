@@ -41,11 +41,7 @@ pub Room is store.Row
 
 pub fn Room.new(rating: RoomRating) -> Room { Room { rating } }
 
-pub fn Room.is_locked_out(self) -> Bool {
-  claim if @oxygen < 195_000_000 { result }
-
-  @supply is :locked_out
-}
+pub fn Room.is_locked_out(self) -> Bool { @supply is :locked_out }
 
 pub fn Room.apply(edit self, command: RoomCommand) {
   // Only a reset ends a lockout, and it always does once the oxygen is back.

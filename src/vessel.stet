@@ -76,6 +76,10 @@ pub fn Vessel.headroom(self) -> Volume { @rating.capacity() - @level }
 
 pub fn Vessel.join_group(edit self) { @demand = :grouped }
 
+pub spec fn Vessel.differs_only_in_demand(self, other: Vessel) -> Bool {
+  identical(self, Vessel { ..other, demand: @demand })
+}
+
 // How long the level would take to fall to `mark`, if it went on falling as it is now.
 pub fn Vessel.seconds_until(self, mark: Volume) -> Int { max(@level - mark, 0) / @latest_loss }
 
