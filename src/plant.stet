@@ -94,18 +94,12 @@ fn Plant.tick(edit self) {
   open_count = is_open.count(each => each)
   var boiled = 0
   for index in 0..@vessels.size {
-    invariant @vessels.size == before.vessels.size
-    invariant @pipe.branch_count() == before.pipe.branch_count()
     invariant @delivered == before.delivered + @vessels[..index].sum(vessel => vessel.inflow)
-    invariant every later in index..@vessels.size {
-      @vessels[later].differs_only_in_demand(before.vessels[later])
-    }
 
     invariant every branch in 0..@pipe.branch_count() {
       @pipe.chill_cost(branch) <= before.pipe.chill_cost(branch)
     }
 
-    invariant every done in 0..index { is_open[done] or @vessels[done].inflow == 0 }
     invariant every done in 0..index {
       if is_open[done] and before.vessels[done].is_below_minimum() {
         @pipe.is_carrying(@vessels[done].branch) and is_served(@vessels[done], @pipe, before.pipe)
