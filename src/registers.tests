@@ -98,3 +98,58 @@ test "a vessel that runs low during a lockout is reported as low and waiting" {
   expect inputs(plant, 7, 8, 2) == [1, 1]
   expect inputs(plant, 255, 3, 3) == [2, 1, 0]
 }
+
+// ## Any session on any plant
+
+type Position = Int where 0 <= it < 3
+type Minutes = Int where 0 <= it <= 300
+
+data Installed { rating: layout.VesselRating, chill_litres: layout.Litres }
+
+type Step =
+  | pass(Minutes)
+  | vessel_write(Position, register: Position, value: u16)
+  | room_write(register: Position, value: u16)
+
+test "every register stays readable, and the rules hold, whatever clients write" (
+  room: layout.RoomRating,
+  supply_litres_per_minute: layout.Litres,
+  trunk_chill_litres: layout.Litres,
+  installed: [Installed; 3],
+  steps: List<Step>,
+) {
+  branches = List.filled_by(3, i => layout.Branch {
+    chill_litres: installed[i].chill_litres,
+    vessels: [layout.VesselRating { ..installed[i].rating, address: i + 1 }],
+  })
+
+  var plant = Plant(layout.Layout { room, supply_litres_per_minute, trunk_chill_litres, branches })
+  var was_damaged = [false; 3], needs_reset = false
+  for step in steps {
+    meters = inputs(plant, 255, 8, 4)
+    match step {
+      :pass(minutes) => plant.run_for(minutes * minute)
+      :vessel_write(index, register, value) => {
+        set(edit plant, u8(index + 1), u16(register), [value]) catch :illegal_value { continue }
+        if register == 1 and value > 150 { was_damaged[index] = true }
+      }
+      :room_write(register, value) => {
+        set(edit plant, 255, u16(register), [value]) catch _ { continue }
+        if register == 0 and value == 1 { needs_reset = false }
+      }
+    }
+
+    if needs_reset { expect inputs(plant, 255, 8, 4) == meters }
+    controller = inputs(plant, 255, 0, 12)
+    if controller[2] < 1_950 { needs_reset = true }
+    if needs_reset { expect controller[3] == 2 and controller[5] == 0 }
+    needs_reset = controller[3] == 2
+
+    for index in 0..3 {
+      gauges = inputs(plant, u8(index + 1), 0, 11)
+      expect gauges[0] <= gauges[1]
+      if gauges[0] < gauges[2] and not needs_reset { expect gauges[9] is 2 | 3 }
+      if not was_damaged[index] { expect gauges[6] <= 150 and gauges[7] == 0 }
+    }
+  }
+}
