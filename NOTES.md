@@ -11,3 +11,16 @@
 3. A vessel below its minimum is never kept waiting for a more economical group.
 4. Boil-off from an opened lid is never counted as evidence of failing insulation.
 5. No vessel is overfilled, and every litre that's drawn either reaches a vessel or chills the pipe.
+
+## Other rules
+- A new plant has full vessels, a warm pipe and fresh air.
+- Simulated time stands still while the server is down or can't save. Reads then show the last saved plant, so a monitor should watch the controller's clock.
+- A saved plant is never replaced. Starting it with a different `--layout` exits with 2, and starting it with none uses the saved one.
+- A write of several registers happens whole or not at all, and is confirmed once it's on disk. After exception 4 or no reply, it may or may not have happened.
+- A connection is closed after a header that isn't Modbus, or an hour of silence.
+- Requesting a fill again doesn't restart its wait. A request that has joined the group can't be withdrawn, and one made during a lockout waits for the reset.
+- A vessel that's less than a tenth of the way to being due is topped up only on request.
+- An open lid doesn't stop a fill. It adds eight times the rated boil-off, which fades over ten minutes once it's closed, and the reserve reflects that.
+- During a fill, the reserve uses the boil-off from just before it.
+- A branch counts as cold while it and the trunk need at most a tenth of their full chill. An idle pipe is 63% warm again after 45 minutes.
+- Chilling for a vessel below its minimum goes on while the supply is cautious, so it can trip the lockout. That's how a layout ends up if its room is too small to clear the gas as fast as its pipe warms.

@@ -1,3 +1,132 @@
 # Liquid nitrogen fill line
 
-A Modbus TCP server that simulates a biobank's sample vessels, which share one nitrogen pipe.
+A Modbus TCP server that simulates a biobank's sample vessels, which share one nitrogen pipe. A warm pipe turns the first liquid into gas, so the controller tops vessels up in groups, while it watches the room's oxygen. It reports each vessel's hours of reserve, and singles out any whose insulation seems to be failing.
+
+## Running it
+
+    stet build
+    tmp/main --listen 127.0.0.1:5020 --speed 3600
+
+| Option | Meaning |
+|-|-|
+| `--listen HOST:PORT` | Where clients connect. Modbus has no sign-in, so anyone who can connect may write any register |
+| `--speed N` | Simulated seconds to each real second, from 1 (the default) to 3600 |
+| `--data DIR` | Where the plant is saved, `data` by default. A restart carries on from there |
+| `--layout FILE` | The plant to build on the first start. By default it has vessels 1 to 9, on three branches |
+
+Any Modbus client will do. This one, in Python, leaves a lid open, damages another vessel's insulation and asks for a fill:
+
+```python
+import socket, struct, time
+
+link = socket.create_connection(("127.0.0.1", 5020)).makefile("rwb")
+
+def call(unit, function, register, number):
+    link.write(struct.pack(">HHHBBHH", 1, 0, 6, unit, function, register, number))
+    link.flush()
+    body = link.read(link.read(7)[5] - 1)
+    assert body[0] == function, f"exception {body[1]}"
+    return body
+
+def read(unit, register, count=1):
+    return struct.unpack(f">{count}H", call(unit, 4, register, count)[2:])
+
+def write(unit, register, value):
+    call(unit, 6, register, value)
+
+write(1, 0, 1)    # Open vessel 1's lid.
+write(4, 1, 300)  # Triple vessel 4's heat leak.
+time.sleep(5)
+write(4, 2, 1)    # Request a fill.
+time.sleep(2)
+for unit in (1, 2, 4):
+    print("vessel", unit, read(unit, 0)[0] / 10, "litres,", read(unit, 4)[0] / 10, "hours of reserve")
+print("suspects:", read(255, 200, 3))  # (4, 0, 0)
+```
+
+## How fills are chosen
+
+The pipe is a trunk with branches, and open valves share the supply equally. An earlier rule here overrides a later one.
+
+1. **Below 19.5% oxygen, the supply is locked out** until it's reset.
+2. **Vessels below their minimum get the whole supply,** however warm their pipe is.
+3. **Below 20.0% oxygen, the supply is cautious** until that's back to 20.4%. Fills go on through cold branches, but no warm one is chilled.
+4. **Otherwise the group is filled to the top,** chilling one branch at a time.
+
+A vessel is due once it's nine tenths of the way from full to its minimum. It joins the group sooner if that's cheap: one that's 40% of the way to being due joins if it adds no more than 40% of the chilling that it would need alone. A requested fill joins at once if there's a group or its branch is cold, and otherwise waits up to 15 minutes for company.
+
+Over 60 days, the default plant spends 180 litres on chilling, where filling each vessel alone would spend 570.
+
+Insulation is suspect after three hours of evidence in a row that each average over 150% of the rated boil-off, and one hour within that limit clears it. Nothing is evidence while the lid is open or for 15 minutes after, or while the vessel is being filled or is dry.
+
+## Registers
+
+The server has functions 3, 4, 6 and 16. Registers are numbered from 0, as on the wire.
+
+**Each vessel** is the unit with its address.
+
+| Input | Meaning |
+|-|-|
+| 0, 1, 2 | Level, capacity and minimum, in tenths of a litre |
+| 3 | Branch, from 1 |
+| 4 | Reserve: the time until it's dry at its present boil-off, in tenths of an hour. 65535 means that or more |
+| 5 | The same, until it reaches its minimum |
+| 6 | Boil-off in the last hour of evidence, as a percentage of its rating, or 0 if there hasn't been one |
+| 7 | 1 if its insulation is suspect |
+| 8 | 1 if it's below its minimum |
+| 9 | Fill state: 0 idle, 1 waiting, 2 chilling the pipe, 3 filling |
+| 10 | How warm its pipe is, from 0 to 100 |
+
+| Holding | Meaning |
+|-|-|
+| 0 | Lid: 1 open, 0 closed |
+| 1 | Heat leak, from 100 (sound insulation) to 5000 percent. The controller has to infer this from the level |
+| 2 | Write 1 to request a fill, or 0 to withdraw that. It reads 1 while any fill is waiting or under way |
+
+**The controller** is unit 255.
+
+| Input | Meaning |
+|-|-|
+| 0, 1 | The number of vessels, and of those that are suspect |
+| 2 | Oxygen, in hundredths of a percent |
+| 3 | Supply: 0 open, 1 cautious, 2 locked out |
+| 4, 5 | The number of vessels below their minimum, and of open valves |
+| 6-7, 8-9, 10-11 | Simulated seconds, litres delivered, and litres spent on chilling. Each has its high word first, and rolls over at 2^32 |
+| 200-446 | The suspect vessels' addresses, and then zeros |
+
+| Holding | Meaning |
+|-|-|
+| 0 | Write 1 to reset the lockout. It reads 0 |
+| 1 | Ventilation, from 0 to 100 percent |
+| 2 | Write up to 5000 to spill that many litres in the room. It reads 0 |
+
+The exceptions are 1 for another function or for a reset while oxygen is still low, 2 for an unknown register, 3 for a bad value, 4 if a write couldn't be saved, and 11 for an unknown unit.
+
+## A layout file
+
+```json
+{
+  "room": {"cubic_metres": 400, "air_changes_per_hour": 6},
+  "supply_litres_per_minute": 10,
+  "trunk_chill_litres": 12,
+  "branches": [
+    {"chill_litres": 4, "vessels": [
+      {"address": 1, "capacity_litres": 200, "minimum_litres": 60, "boil_off_ml_per_day": 7000}
+    ]}
+  ]
+}
+```
+
+The first three settings are shown at their defaults. A pipe's chill is the liquid that it turns to gas when it starts warm. Addresses go from 1 to 247, and src/layout.stet has the other ranges.
+
+## What's proved
+
+For every layout:
+
+- Whenever oxygen is below 19.5%, the supply is locked out. In a second that begins in a lockout, every valve is shut and no liquid reaches a vessel.
+- Time never ends a lockout, and the only register write that does is the reset.
+- Outside a lockout, in each second that a vessel begins below its minimum, liquid reaches it or its pipe gets colder, and none goes to a vessel that has its minimum.
+- The only boil-off that's counted as evidence is what came through the walls. A vessel whose heat leak has never been over 150% is never suspect, whatever is done with its lid.
+- No vessel is overfilled. Liquid that's sent down the pipe either chills it or arrives, and the total delivered is exactly what the vessels received.
+
+The rest is only tested. That includes that a lockout survives crashes and restarts, that failing insulation is caught, what grouping saves, the hours of reserve, the physics of the air and the pipe, and the Modbus frames and what each register reports. The physics is plausible, and isn't calibrated against a real plant.
