@@ -175,3 +175,18 @@ test "over two months, grouping saves two thirds of the waste, and no vessel run
   expect not plant.room.is_locked_out()
   expect plant.suspects() == []
 }
+
+test "the slowest boil-off reaches the air, and locks out a closed cupboard" {
+  vessel = VesselRating { ..rated(1, 120), boil_off_ml_per_day: 50 }
+  var plant = Plant(Layout {
+    room: RoomRating { cubic_metres: 1 },
+    branches: [Branch { chill_litres: 1, vessels: [vessel] }],
+  })
+
+  // That's 34.7 litres of gas a day, which takes two days to bring 20.9% down to 19.5%.
+  plant.command_room(:set_ventilation(0))
+  plant.run_for(47 * hour)
+  expect plant.room.oxygen / 1_000_000 == 195
+  plant.run_for(2 * hour)
+  expect plant.room.is_locked_out()
+}

@@ -1,7 +1,7 @@
 // The room's air, and the interlock that closes the nitrogen supply when its oxygen runs low.
 import server/store
 import ./layout { RoomRating }
-import ./units { hour, millilitre, Volume }
+import ./units { hour, litre, Volume }
 
 // Oxygen is counted in parts per billion, so these are 20.9%, 20.4%, 20.0% and 19.5%.
 const fresh_oxygen = 209_000_000
@@ -48,6 +48,10 @@ pub fn Room.apply(edit self, command: RoomCommand) {
   claim if old @is_locked_out() and command is not :reset { @is_locked_out() }
   claim if command is :reset and old @oxygen >= 195_000_000 { succeeds and not @is_locked_out() }
 
+  // All of a spill goes into the air, and no other command changes the oxygen.
+  claim @oxygen
+    == if command is :spill(liquid) { (old self).diluted(old @oxygen, liquid) } else { old @oxygen }
+
   match command {
     :reset => {
       if @oxygen < low_oxygen { fail OxygenStillLow {} }
@@ -60,6 +64,11 @@ pub fn Room.apply(edit self, command: RoomCommand) {
 
 // `boiled` is all the liquid that turned to gas in this second.
 pub fn Room.tick(edit self, boiled: Size) {
+  claim @oxygen == (old self).oxygen_after_second(boiled)
+
+  // With the fans off, no amount of gas is too small to lower the oxygen.
+  claim if @ventilation == 0 and boiled > 0 and old @oxygen > 0 { @oxygen < old @oxygen }
+
   shortfall = fresh_oxygen - @oxygen
   @oxygen += (shortfall * @rating.air_changes_per_hour * @ventilation).ceil_div(100 * hour)
   @evaporate(boiled)
@@ -67,9 +76,10 @@ pub fn Room.tick(edit self, boiled: Size) {
 
 // The gas mixes evenly with the air, and pushes as much of the mixture out of the room.
 fn Room.evaporate(edit self, liquid: Size) {
-  air_ml = @rating.cubic_metres * 1_000_000
-  gas_ml = liquid * expansion / millilitre
-  oxygen = @oxygen * air_ml / (air_ml + gas_ml)
+  // These stay in nanolitres, since a vessel can give off less than a millilitre of gas a second.
+  air = @rating.cubic_metres * 1_000 * litre
+  gas = liquid * expansion
+  oxygen = @oxygen.mul_div(air, air + gas, :floor) else never
   @supply = next_supply(@supply, oxygen)
   @oxygen = oxygen
 }
@@ -79,4 +89,17 @@ fn next_supply(supply: Supply, oxygen: Oxygen) -> Supply {
   if supply is :locked_out or oxygen < low_oxygen { return :locked_out }
   if oxygen < caution_oxygen { return :cautious }
   if oxygen >= all_clear_oxygen { :open } else { supply }
+}
+
+// ## Terms for claims
+
+// The oxygen after a second of ventilation, and then the gas from `boiled` nanolitres of liquid.
+pub spec fn Room.oxygen_after_second(self, boiled: Int) -> Int {
+  percent_per_hour = @rating.air_changes_per_hour * @ventilation
+  @diluted(@oxygen + ((209_000_000 - @oxygen) * percent_per_hour).ceil_div(360_000), boiled)
+}
+
+spec fn Room.diluted(self, oxygen: Int, liquid: Int) -> Int {
+  air = @rating.cubic_metres * 1_000_000_000_000
+  if liquid > 0 { oxygen * air / (air + 694 * liquid) } else { oxygen }
 }
