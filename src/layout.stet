@@ -48,7 +48,11 @@ fn has_distinct_addresses(branches: [Branch]) -> Bool {
 }
 
 // What the supply gives in a second.
-pub fn Layout.flow(self) -> Volume { @supply_litres_per_minute * litre / minute }
+pub fn Layout.flow(self) -> Volume {
+  claim 60 * result <= @supply_litres_per_minute * 1_000_000_000 < 60 * (result + 1)
+
+  @supply_litres_per_minute * litre / minute
+}
 
 // A room of nine vessels on three branches.
 pub fn standard() -> Layout {

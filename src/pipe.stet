@@ -61,6 +61,26 @@ pub spec fn Pipe.is_carrying(self, branch: Size) -> Bool {
   branch < @branches.size and @trunk.is_carrying and @branches[branch].is_carrying
 }
 
+// The liquid that it took to chill those sections that are colder than they were.
+pub spec fn Pipe.chilling_since(self, earlier: Pipe) -> Int {
+  shared_count = min(@branches.size, earlier.branches.size)
+  @trunk.chilling_since(earlier.trunk)
+    + range_list(0, shared_count).sum(i => @branches[i].chilling_since(earlier.branches[i]))
+}
+
+spec fn Section.chilling_since(self, earlier: Section) -> Int { max(earlier.warmth - @warmth, 0) }
+
+// No section has warmed, and any that's colder won't warm at the end of this second.
+pub spec fn Pipe.has_only_carried_since(self, earlier: Pipe) -> Bool {
+  @branches.size == earlier.branches.size
+    and @trunk.has_only_carried_since(earlier.trunk)
+    and every i, section in @branches { section.has_only_carried_since(earlier.branches[i]) }
+}
+
+spec fn Section.has_only_carried_since(self, earlier: Section) -> Bool {
+  @warmth == earlier.warmth or (@warmth < earlier.warmth and @is_carrying)
+}
+
 // Sends liquid toward a branch, and returns how much arrives. The rest is vented into the room.
 pub fn Pipe.carry(edit self, branch: Size, liquid: Volume) -> Volume {
   // Every drop either arrives or chills the pipe, and none arrives through a warm one.
@@ -72,6 +92,14 @@ pub fn Pipe.carry(edit self, branch: Size, liquid: Volume) -> Volume {
       and (@is_carrying(other) or not (old self).is_carrying(other))
   }
 
+  // That adds up over all of a second's sends.
+  claim every earlier: Pipe {
+    if (old self).has_only_carried_since(earlier) {
+      @has_only_carried_since(earlier)
+        and @chilling_since(earlier) == (old self).chilling_since(earlier) + liquid - result
+    }
+  }
+
   past_trunk = @trunk.carry(liquid)
   @branches[branch].carry(past_trunk)
 }
@@ -80,6 +108,12 @@ pub fn Pipe.carry(edit self, branch: Size, liquid: Volume) -> Volume {
 pub fn Pipe.tick(edit self) {
   claim every branch in 0..@branch_count() {
     if (old self).is_carrying(branch) { @chill_cost(branch) == (old self).chill_cost(branch) }
+  }
+
+  claim every earlier: Pipe {
+    if (old self).has_only_carried_since(earlier) {
+      @chilling_since(earlier) == (old self).chilling_since(earlier)
+    }
   }
 
   @trunk.tick()

@@ -61,6 +61,17 @@ spec fn is_served(vessel: Vessel, pipe: Pipe, pipe_before: Pipe) -> Bool {
   vessel.inflow > 0 or pipe.chill_cost(vessel.branch) < pipe_before.chill_cost(vessel.branch)
 }
 
+// All the liquid that has left the supply.
+pub spec fn Plant.drawn(self) -> Int { @delivered + @vented }
+
+// The liquid that's in the vessels.
+spec fn Plant.stored(self) -> Int { @vessels.sum(vessel => vessel.level) }
+
+// Whatever was in a vessel or has been drawn since, and isn't in a vessel now.
+spec fn Plant.boiled_since(self, earlier: Plant) -> Int {
+  earlier.stored() + @drawn() - earlier.drawn() - @stored()
+}
+
 // Simulates one second, in which the supply is shared equally among the open valves.
 fn Plant.tick(edit self) {
   spec before = old self
@@ -89,12 +100,29 @@ fn Plant.tick(edit self) {
   // What's counted as delivered is exactly what the vessels received.
   claim @delivered == before.delivered + @vessels.sum(vessel => vessel.inflow)
 
+  // What's counted as spent on chilling is exactly what made the pipe colder.
+  claim @vented == before.vented + @pipe.chilling_since(before.pipe)
+
+  // No more is drawn than the supply gives.
+  claim 0 <= @drawn() - before.drawn() <= @layout.flow()
+
+  // All the gas from chilling and boil-off goes into the room's air.
+  claim @room.oxygen == before.room.oxygen_after_second(@boiled_since(before))
+
   grouping.extend_group(edit @vessels, @pipe)
   is_open = @open_valves()
   open_count = is_open.count(each => each)
   var boiled = 0
   for index in 0..@vessels.size {
     invariant @delivered == before.delivered + @vessels[..index].sum(vessel => vessel.inflow)
+
+    invariant @pipe.has_only_carried_since(before.pipe)
+    invariant @vented == before.vented + @pipe.chilling_since(before.pipe)
+    invariant 0
+      <= @delivered + @vented - before.drawn()
+      <= is_open[..index].count(each => each) * (@layout.flow() / max(open_count, 1))
+    invariant boiled + @vessels.sum(vessel => vessel.level)
+      == before.stored() + @delivered + @vented - before.drawn()
 
     invariant every branch in 0..@pipe.branch_count() {
       @pipe.chill_cost(branch) <= before.pipe.chill_cost(branch)
