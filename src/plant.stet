@@ -61,6 +61,16 @@ spec fn is_served(vessel: Vessel, pipe: Pipe, pipe_before: Pipe) -> Bool {
   vessel.inflow > 0 or pipe.chill_cost(vessel.branch) < pipe_before.chill_cost(vessel.branch)
 }
 
+spec fn Plant.low_count(self) -> Int { @vessels.count(vessel => vessel.is_below_minimum()) }
+
+// A second's supply, split among the vessels that are below their minimum.
+spec fn Plant.urgent_share(self) -> Int { @layout.flow() / max(@low_count(), 1) }
+
+// The vessel and the pipe are as they were at the start of the second.
+spec fn has_had_share(inflow: Int, share: Int, vessel: Vessel, pipe: Pipe) -> Bool {
+  min(share - pipe.chill_cost(vessel.branch), vessel.headroom()) <= inflow <= share
+}
+
 // All the liquid that has left the supply.
 pub spec fn Plant.drawn(self) -> Int { @delivered + @vented }
 
@@ -90,6 +100,22 @@ fn Plant.tick(edit self) {
     if vessel.is_below_minimum() { is_served(@vessels[index], @pipe, before.pipe) }
   }
 
+  // Each of those gets an equal share of the supply, less at most what chills its own pipe, unless
+  // that would overfill it.
+  claim before.room.is_locked_out() or every index, vessel in before.vessels {
+    if vessel.is_below_minimum() {
+      has_had_share(@vessels[index].inflow, before.urgent_share(), vessel, before.pipe)
+    }
+  }
+
+  // Between them they draw the whole supply, unless one is filled to the top.
+  claim before.room.is_locked_out()
+    or before.low_count() == 0
+    or @drawn() - before.drawn() == before.low_count() * before.urgent_share()
+    or any index, vessel in before.vessels {
+      vessel.is_below_minimum() and @vessels[index].inflow == vessel.headroom()
+    }
+
   // Meanwhile, not a drop goes to a vessel that has its minimum.
   claim if before.vessels.any(vessel => vessel.is_below_minimum()) {
     every index, vessel in before.vessels {
@@ -112,6 +138,12 @@ fn Plant.tick(edit self) {
   grouping.extend_group(edit @vessels, @pipe)
   is_open = @open_valves()
   open_count = is_open.count(each => each)
+  spec is_urgent = not before.room.is_locked_out() and before.low_count() > 0
+  prove if is_urgent {
+    is_open == before.vessels.map(vessel => vessel.is_below_minimum())
+  }
+
+  prove if is_urgent { open_count == before.low_count() }
   var boiled = 0
   for index in 0..@vessels.size {
     invariant @delivered == before.delivered + @vessels[..index].sum(vessel => vessel.inflow)
@@ -133,6 +165,23 @@ fn Plant.tick(edit self) {
         @pipe.is_carrying(@vessels[done].branch) and is_served(@vessels[done], @pipe, before.pipe)
       }
     }
+
+    invariant every done in 0..index {
+      if is_urgent and is_open[done] {
+        has_had_share(
+          @vessels[done].inflow,
+          before.urgent_share(),
+          before.vessels[done],
+          before.pipe,
+        )
+      }
+    }
+
+    invariant @delivered + @vented - before.drawn()
+        == is_open[..index].count(each => each) * (@layout.flow() / max(open_count, 1))
+      or any done in 0..index {
+        is_open[done] and @vessels[done].inflow == before.vessels[done].headroom()
+      }
 
     var inflow = 0
     if is_open[index] {

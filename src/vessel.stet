@@ -72,7 +72,11 @@ pub fn Vessel.is_below_minimum(self) -> Bool {
   @level < @rating.minimum()
 }
 
-pub fn Vessel.headroom(self) -> Volume { @rating.capacity() - @level }
+pub fn Vessel.headroom(self) -> Volume {
+  claim @level + result == @rating.capacity_litres * 1_000_000_000
+
+  @rating.capacity() - @level
+}
 
 pub fn Vessel.join_group(edit self) { @demand = :grouped }
 
