@@ -53,6 +53,11 @@ pub fn Pipe.full_chill_cost(self, branch: Size) -> Size {
 }
 
 pub fn Pipe.is_cold(self, branch: Size) -> Bool {
+  // A branch is cold while it and the trunk need at most a tenth of their full chill.
+  claim result
+    == (@trunk.warmth + @branches[branch].warmth
+      <= (@trunk.full_warmth + @branches[branch].full_warmth) / 10)
+
   10 * @chill_cost(branch) <= @full_chill_cost(branch)
 }
 
@@ -92,7 +97,12 @@ pub fn Pipe.carry(edit self, branch: Size, liquid: Volume) -> Volume {
       and (@is_carrying(other) or not (old self).is_carrying(other))
   }
 
-  // That adds up over all of a second's sends.
+  // No other branch is chilled.
+  claim every other in 0..@branch_count() {
+    other == branch or @branch_chill_cost(other) == (old self).branch_chill_cost(other)
+  }
+
+  // The chilling adds up over all of a second's sends.
   claim every earlier: Pipe {
     if (old self).has_only_carried_since(earlier) {
       @has_only_carried_since(earlier)
@@ -108,6 +118,10 @@ pub fn Pipe.carry(edit self, branch: Size, liquid: Volume) -> Volume {
 pub fn Pipe.tick(edit self) {
   claim every branch in 0..@branch_count() {
     if (old self).is_carrying(branch) { @chill_cost(branch) == (old self).chill_cost(branch) }
+  }
+
+  claim every branch in 0..@branch_count() {
+    @branch_chill_cost(branch) >= (old self).branch_chill_cost(branch)
   }
 
   claim every earlier: Pipe {

@@ -16,6 +16,8 @@ pub type Plant {
   pub readonly delivered: i128 = 0,  // all the liquid that has reached a vessel
   pub readonly vented: i128 = 0,     // all the liquid that has gone on chilling the pipe
 } where vessels.size <= max_address
+  claim every vessel in @vessels { vessel.branch < @pipe.branch_count() }
+
   // Neither time nor anything that's done to a vessel ends a lockout.
   claim every method except [command_room] {
     if old @room.is_locked_out() { @room.is_locked_out() }
@@ -71,6 +73,11 @@ spec fn has_had_share(inflow: Int, share: Int, vessel: Vessel, pipe: Pipe) -> Bo
   min(share - pipe.chill_cost(vessel.branch), vessel.headroom()) <= inflow <= share
 }
 
+spec fn Plant.is_cold_or_urgent(self, branch: Size) -> Bool {
+  @pipe.is_cold(branch)
+    or any vessel in @vessels { vessel.branch == branch and vessel.is_below_minimum() }
+}
+
 // All the liquid that has left the supply.
 pub spec fn Plant.drawn(self) -> Int { @delivered + @vented }
 
@@ -121,6 +128,19 @@ fn Plant.tick(edit self) {
     every index, vessel in before.vessels {
       vessel.is_below_minimum() or @vessels[index].inflow == 0
     }
+  }
+
+  // A cautious supply chills no warm branch, except one with a vessel below its minimum. If that
+  // leaves it no branch, it doesn't chill the trunk either.
+  claim if before.room.supply is :cautious {
+    every branch in 0..before.pipe.branch_count() {
+      before.is_cold_or_urgent(branch)
+        or @pipe.branch_chill_cost(branch) >= before.pipe.branch_chill_cost(branch)
+    }
+  }
+
+  claim if before.room.supply is :cautious and @drawn() > before.drawn() {
+    any vessel in before.vessels { before.is_cold_or_urgent(vessel.branch) }
   }
 
   // What's counted as delivered is exactly what the vessels received.
@@ -182,6 +202,13 @@ fn Plant.tick(edit self) {
       or any done in 0..index {
         is_open[done] and @vessels[done].inflow == before.vessels[done].headroom()
       }
+
+    invariant if before.room.supply is :cautious {
+      every branch in 0..before.pipe.branch_count() {
+        before.is_cold_or_urgent(branch)
+          or @pipe.branch_chill_cost(branch) >= before.pipe.branch_chill_cost(branch)
+      }
+    }
 
     var inflow = 0
     if is_open[index] {

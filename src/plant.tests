@@ -118,6 +118,22 @@ test "a group pauses its chilling for the air to clear, and so doesn't trip the 
   expect plant.levels().all(level => level >= 119)
 }
 
+test "a cautious supply fills through a cold branch, and chills a warm one only for a low vessel" {
+  var plant = with_levels([29, 120, 115])
+  plant.run_for(3 * minute)
+  plant.command_room(:set_ventilation(0))
+  plant.command_room(:spill(350 * litre))
+  plant.command_vessel(2, :request_fill)
+  plant.run_for(10 * minute)
+  expect plant.levels() == [120, 120, 115]
+  expect plant.vented == 24 * litre
+
+  while not plant.vessels[2].is_below_minimum() { _ = plant.vessels[2].tick(0) }
+  plant.run_for(15 * minute)
+  expect plant.room.supply == :cautious
+  expect plant.levels() == [120, 120, 120]
+}
+
 test "a group chills one branch at a time" {
   var plant = with_levels([29, 50, 50])
   plant.run_for(minute)

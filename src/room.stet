@@ -33,6 +33,17 @@ pub type Room {
   // There's never a moment when oxygen is below 19.5% and the supply isn't locked out.
   claim @oxygen >= 195_000_000 or @supply is :locked_out
 
+  // It's never open below 20.0%, or cautious at 20.4%.
+  claim @oxygen >= 200_000_000 or @supply is not :open
+  claim @oxygen < 204_000_000 or @supply is not :cautious
+
+  // It only opens at 20.4%, and is only held back or locked out once the oxygen has really fallen.
+  claim every method {
+    (old @supply is :open or @supply is not :open or @oxygen >= 204_000_000)
+      and (old @supply is not :open or @supply is :open or @oxygen < 200_000_000)
+      and (old @is_locked_out() or not @is_locked_out() or @oxygen < 195_000_000)
+  }
+
   claim every method except [apply] {
     if old @is_locked_out() { @is_locked_out() }
   }
@@ -58,7 +69,7 @@ pub fn Room.apply(edit self, command: RoomCommand) {
       if @is_locked_out() { @supply = next_supply(:cautious, @oxygen) }
     }
     :set_ventilation(percent) => @ventilation = percent
-    :spill(liquid) => @evaporate(liquid)
+    :spill(liquid) => @set_oxygen(@evaporate_into(@oxygen, liquid))
   }
 }
 
@@ -70,16 +81,21 @@ pub fn Room.tick(edit self, boiled: Size) {
   claim if @ventilation == 0 and boiled > 0 and old @oxygen > 0 { @oxygen < old @oxygen }
 
   shortfall = fresh_oxygen - @oxygen
-  @oxygen += (shortfall * @rating.air_changes_per_hour * @ventilation).ceil_div(100 * hour)
-  @evaporate(boiled)
+  recovered = (shortfall * @rating.air_changes_per_hour * @ventilation).ceil_div(100 * hour)
+  @set_oxygen(@evaporate_into(@oxygen + recovered, boiled))
 }
 
 // The gas mixes evenly with the air, and pushes as much of the mixture out of the room.
-fn Room.evaporate(edit self, liquid: Size) {
+fn Room.evaporate_into(self, oxygen: Oxygen, liquid: Size) -> Oxygen {
+  claim result == @diluted(oxygen, liquid)
+
   // These stay in nanolitres, since a vessel can give off less than a millilitre of gas a second.
   air = @rating.cubic_metres * 1_000 * litre
   gas = liquid * expansion
-  oxygen = @oxygen.mul_div(air, air + gas, :floor) else never
+  oxygen.mul_div(air, air + gas, :floor) else never
+}
+
+fn Room.set_oxygen(edit self, oxygen: Oxygen) {
   @supply = next_supply(@supply, oxygen)
   @oxygen = oxygen
 }

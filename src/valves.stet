@@ -15,6 +15,20 @@ pub fn decide(vessels: [Vessel], pipe: Pipe, supply: Supply) -> List<Bool> {
     every index, vessel in vessels { result[index] == vessel.is_below_minimum() }
   }
 
+  // A cautious supply goes down a warm branch only for a vessel below its minimum.
+  claim if supply is :cautious {
+    every index, vessel in vessels {
+      if result[index] { vessel.is_below_minimum() or pipe.is_cold(vessel.branch) }
+    }
+  }
+
+  // The group's fills through cold branches stop only for a lockout or a vessel below its minimum.
+  claim if supply is not :locked_out and not vessels.any(vessel => vessel.is_below_minimum()) {
+    every index, vessel in vessels {
+      if vessel.demand is :grouped and pipe.is_cold(vessel.branch) { result[index] }
+    }
+  }
+
   if supply is :locked_out { return List.filled(vessels.size, false) }
   if vessels.any(vessel => vessel.is_below_minimum()) {
     return vessels.map(vessel => vessel.is_below_minimum())
