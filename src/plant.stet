@@ -23,9 +23,13 @@ pub type Plant {
     if old @room.is_locked_out() { @room.is_locked_out() }
   }
 
+  claim every method { @blames_no_sound_vessel_since(old self) }
+
 pub Plant is store.Row
 
 pub fn Plant.new(layout: Layout) -> Plant {
+  claim every vessel in result.vessels { vessel.evidence.is_clean() and vessel.heat_leak == 100 }
+
   var vessels = List<Vessel>()
   for index, branch in layout.branches {
     for rating in branch.vessels { vessels.push(Vessel(rating, index)) }
@@ -55,7 +59,24 @@ pub fn Plant.command_vessel(edit self, index: Size, command: VesselCommand) {
 pub fn Plant.command_room(edit self, command: RoomCommand) { @room.apply(command) }
 
 pub fn Plant.run_for(edit self, seconds: Size) {
+  claim @seconds == old @seconds + seconds
+
+  // Time damages no insulation, and adds no evidence against a vessel whose lid is open.
+  claim every index, vessel in old @vessels {
+    @vessels[index].heat_leak == vessel.heat_leak
+      and (not vessel.is_lid_open or @vessels[index].evidence == vessel.evidence)
+  }
+
   for _ in 0..seconds { @tick() }
+}
+
+// Each vessel that had sound insulation, and nothing against it, still has nothing against it.
+pub spec fn Plant.blames_no_sound_vessel_since(self, earlier: Plant) -> Bool {
+  @vessels.size == earlier.vessels.size and every index, vessel in earlier.vessels {
+    if vessel.evidence.is_clean() and vessel.heat_leak <= 150 {
+      @vessels[index].evidence.is_clean()
+    }
+  }
 }
 
 // Liquid has reached the vessel in this second, or else its pipe has got colder.
@@ -63,7 +84,7 @@ spec fn is_served(vessel: Vessel, pipe: Pipe, pipe_before: Pipe) -> Bool {
   vessel.inflow > 0 or pipe.chill_cost(vessel.branch) < pipe_before.chill_cost(vessel.branch)
 }
 
-spec fn Plant.low_count(self) -> Int { @vessels.count(vessel => vessel.is_below_minimum()) }
+pub spec fn Plant.low_count(self) -> Int { @vessels.count(vessel => vessel.is_below_minimum()) }
 
 // A second's supply, split among the vessels that are below their minimum.
 spec fn Plant.urgent_share(self) -> Int { @layout.flow() / max(@low_count(), 1) }

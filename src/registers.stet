@@ -1,6 +1,6 @@
 // The register map: what each Modbus register means. README.md has it as tables.
 import ./layout
-import ./modbus { Exception, Read, Write }
+import ./modbus { Bank, Exception, Read, Write }
 import ./plant { Plant }
 import ./room { Room, RoomCommand, Supply, Ventilation }
 import ./units { hour, litre, Volume }
@@ -19,9 +19,34 @@ fn find_device(plant: Plant, unit: u8) -> Device {
 }
 
 pub fn read(plant: Plant, unit: u8, request: Read) -> List<u16> {
+  claim succeeds == has_registers(plant, unit, request.bank, request.first, request.count)
+  claim if succeeds { result.size == request.count }
+
+  // The suspect flag, count and list match the evidence, and the other alarms are true too.
+  claim if succeeds and request.bank is :input {
+    every offset, value in result { is_true_alarm(plant, unit, request.first + offset, value) }
+  }
+
+  // A monitor is never told to suspect a vessel that has nothing against it.
+  claim if succeeds and request.bank is :input {
+    every offset, value in result {
+      if accused_by(unit, request.first + offset, value) is some(address) {
+        any vessel in plant.vessels {
+          vessel.rating.address == address and not vessel.evidence.is_clean()
+        }
+      }
+    }
+  }
+
   device = find_device(plant, unit)
   var values = List<u16>()
   for offset in 0..request.count {
+    invariant values.size == offset
+    invariant offset == 0 or has_registers(plant, unit, request.bank, request.first, offset)
+    invariant if request.bank is :input {
+      every done, value in values { is_true_alarm(plant, unit, request.first + done, value) }
+    }
+
     register = request.first + offset
     value = match (device, request.bank) {
       (:vessel(index), :input) => vessel_input(plant, index, register)
@@ -41,6 +66,15 @@ pub fn write(edit plant: Plant, unit: u8, request: Write) {
   // The only request that ends a lockout is a 1 written to the controller's reset register.
   claim if old plant.room.is_locked_out() and not plant.room.is_locked_out() {
     unit == 255 and request.first == 0 and request.values.first() == 1
+  }
+
+  // No write is evidence, and only one to a vessel's own heat leak register changes its insulation.
+  claim plant.vessels.size == old plant.vessels.size
+  claim every index, vessel in old plant.vessels {
+    plant.vessels[index].evidence == vessel.evidence
+      and (plant.vessels[index].heat_leak == vessel.heat_leak
+        or (unit == vessel.rating.address
+          and request.values.get(1 - request.first) == plant.vessels[index].heat_leak))
   }
 
   device = find_device(plant, unit)
@@ -180,3 +214,48 @@ fn decilitres(volume: Volume) -> Int { volume * 10 / litre }
 
 // A register's highest value stands for that long or longer.
 fn tenths_of_hours(seconds: Int) -> Int { min(seconds / (hour / 10), 0xFFFF) }
+
+// ## Terms for claims, taken from README.md's tables
+
+spec fn has_registers(plant: Plant, unit: Int, bank: Bank, first: Int, count: Int) -> Bool {
+  last = first + count - 1
+  if unit != 255 and not plant.vessels.any(vessel => vessel.rating.address == unit) { return false }
+  if bank is :holding { return last <= 2 }
+  if unit == 255 { last <= 11 or (first >= 200 and last <= 446) } else { last <= 10 }
+}
+
+// Whether an input register has the right value, if it's one that a monitor raises an alarm on.
+spec fn is_true_alarm(plant: Plant, unit: Int, register: Int, value: Int) -> Bool {
+  if unit == 255 { return is_true_of_plant(plant, register, value) }
+  any vessel in plant.vessels {
+    vessel.rating.address == unit and is_true_of_vessel(vessel, register, value)
+  }
+}
+
+spec fn is_true_of_plant(plant: Plant, register: Int, value: Int) -> Bool {
+  suspects = plant.vessels.filter(vessel => vessel.evidence.is_suspect())
+  match register {
+    1 => value == suspects.size
+    2 => value == plant.room.oxygen / 100_000
+    3 => (plant.room.supply, value) is (:open, 0) | (:cautious, 1) | (:locked_out, 2)
+    4 => value == plant.low_count()
+    200..=446 => value == (suspects.get(register - 200)?.rating.address else 0)
+    else => true
+  }
+}
+
+spec fn is_true_of_vessel(vessel: Vessel, register: Int, value: Int) -> Bool {
+  match register {
+    6 => value == (vessel.evidence.last_hour_percent else 0)
+    7 => (vessel.evidence.is_suspect(), value) is (true, 1) | (false, 0)
+    8 => (vessel.is_below_minimum(), value) is (true, 1) | (false, 0)
+    else => true
+  }
+}
+
+// The address that a monitor would take this input register to be singling out.
+spec fn accused_by(unit: Int, register: Int, value: Int) -> Int? {
+  if value == 0 { return none }
+  if unit == 255 and register >= 200 { return value }
+  if unit != 255 and register == 7 { unit } else { none }
+}
