@@ -13,7 +13,7 @@ pub fn run(speed: Speed) {
     // Time that's lost to a slow disk or a busy machine isn't made up in a burst.
     due = max(due + 1s, Clock.monotonic())
 
-    database.change(rules.no_caller(), (state, _) => state.plant.run_for(speed)) catch failure {
+    database.change(rules.no_caller(), (state, _) => state.run_for(speed)) catch failure {
       if not is_stalled {
         Log.line("the simulation is paused, as it can't be saved: {failure}")
       }

@@ -60,6 +60,7 @@ pub fn Plant.command_room(edit self, command: RoomCommand) { @room.apply(command
 
 pub fn Plant.run_for(edit self, seconds: Size) {
   claim @seconds == old @seconds + seconds
+  claim if old @room.is_locked_out() { @delivered == old @delivered and @vented == old @vented }
 
   // Time damages no insulation, and adds no evidence against a vessel whose lid is open.
   claim every index, vessel in old @vessels {
@@ -67,7 +68,14 @@ pub fn Plant.run_for(edit self, seconds: Size) {
       and (not vessel.is_lid_open or @vessels[index].evidence == vessel.evidence)
   }
 
-  for _ in 0..seconds { @tick() }
+  for _ in 0..seconds {
+    // The proof is much slower if it has to find this for itself.
+    invariant if old @room.is_locked_out() {
+      @room.is_locked_out() and @delivered == old @delivered and @vented == old @vented
+    }
+
+    @tick()
+  }
 }
 
 // Each vessel that had sound insulation, and nothing against it, still has nothing against it.

@@ -68,6 +68,14 @@ pub fn write(edit plant: Plant, unit: u8, request: Write) {
     unit == 255 and request.first == 0 and request.values.first() == 1
   }
 
+  // That always works once the oxygen is back.
+  claim if unit == 255
+      and request.first == 0
+      and request.values == [1]
+      and old plant.room.oxygen >= 195_000_000 {
+    succeeds and not plant.room.is_locked_out()
+  }
+
   // No write is evidence, and only one to a vessel's own heat leak register changes its insulation.
   claim plant.vessels.size == old plant.vessels.size
   claim every index, vessel in old plant.vessels {
@@ -91,6 +99,12 @@ pub fn write(edit plant: Plant, unit: u8, request: Write) {
 }
 
 // ## The controller
+
+pub fn is_reset(unit: u8, request: Write) -> Bool {
+  claim result == (unit == 255 and request.first == 0 and request.values.first() == 1)
+
+  unit == controller_unit and request is Write { first: 0, values: [1, ..] }
+}
 
 fn controller_input(plant: Plant, register: Int) -> Int? {
   match register {

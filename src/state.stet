@@ -1,19 +1,44 @@
-// What is saved on disk, which is the whole plant.
+// What is saved on disk, which is the whole plant, and the rules that every change to it keeps.
 import server/saved_state
 import server/store
 import ./layout { Layout }
+import ./modbus { Write }
 import ./plant { Plant }
+import ./registers
 
 pub type State {
-  pub plant: Plant = Plant(layout.standard()),
+  pub readonly plant: Plant = Plant(layout.standard()),
   is_installed: Bool = false,  // Until then, the plant is only a placeholder.
+  resets: Int = 0,  // The rules can't see a request, so this tells them that one was a reset.
 }
 
 pub State is store.Tables
 
 pub State is saved_state.Stored {
-  // The plant's rules are claims on its own types.
-  fn rules(_before: State, _after: State, edit _tx: saved_state.Tx) {}
+  fn rules(before: State, after: State, edit tx: saved_state.Tx) {
+    // Only the very first change can start from the placeholder, so only it skips the other rules.
+    kept_installed = tx.keeps_rule("the placeholder is never saved", after.is_installed)
+    proved require kept_installed
+    if not before.is_installed { return }
+
+    was = before.plant
+    now = after.plant
+    is_same_plant = now.layout == was.layout and now.seconds >= was.seconds
+    kept_plant = tx.keeps_rule("the layout stays, and the clock never goes back", is_same_plant)
+    proved require kept_plant
+
+    may_open = was.room.supply is not :locked_out or after.resets > before.resets
+    kept_lockout =
+      tx.keeps_rule("only a reset ends a lockout", may_open or now.room.supply is :locked_out)
+    proved require kept_lockout
+
+    drew_nothing = now.delivered == was.delivered and now.vented == was.vented
+    kept_closed = tx.keeps_rule("nothing is drawn during a lockout", may_open or drew_nothing)
+    proved require kept_closed
+
+    // This one is only proved, and isn't checked again as the server runs.
+    proved require now.blames_no_sound_vessel_since(was)
+  }
 }
 
 pub const database = saved_state.Database<State>.new()
@@ -25,4 +50,18 @@ pub fn State.install(edit self, chosen: Layout) {
 
   if not @is_installed { @plant = Plant(chosen) }
   @is_installed = true
+}
+
+pub fn State.run_for(edit self, seconds: Size) {
+  require @is_installed
+
+  @plant.run_for(seconds)
+}
+
+// If this fails, so must the change, since the registers before the bad one have been written.
+pub fn State.write(edit self, unit: u8, request: Write) {
+  require @is_installed
+
+  registers.write(edit @plant, unit, request)
+  if registers.is_reset(unit, request) { @resets += 1 }
 }

@@ -1,4 +1,5 @@
 // Handles one connection: it reads each frame, and sends the reply.
+import error
 import net
 import server/listener
 import server/rules
@@ -46,17 +47,11 @@ fn respond(unit: u8, request: [u8]) -> List<u8> {
 
 // Writes all of the registers or none, and waits until that's on disk.
 fn save_write(unit: u8, write: modbus.Write) {
-  refusal: Exception? = database.change(rules.no_caller(), (state, tx) => {
-    registers.write(edit state.plant, unit, write) catch exception {
-      tx.rollback()
-      return some(exception)
-    }
-
-    none
-  }) catch failure {
+  database.change(
+    rules.no_caller(),
+    (state, _) => state.write(unit, write),
+  ) catch error.Error(failure) {
     Log.line("can't save a write: {failure}")
     fail Exception.device_failure
   }
-
-  if refusal is some(exception) { fail exception }
 }
