@@ -15,6 +15,10 @@ import ./pacer
 import ./state { database }
 import ./talk
 
+// Registers are written only for a connection, so the pacer and start-up can't reset a lockout.
+claim never uses state.State.write except [talk.save_write]
+claim never uses talk.save_write except [talk.handle_connection]
+
 data Options is cli.Cli {
   listen: net.Address,     // where clients connect
   data: cli.File?,         // the folder that the plant is saved in (data by default)

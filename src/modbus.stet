@@ -44,6 +44,19 @@ pub fn parse_header(bytes: [u8]) -> Header? {
 pub fn parse_request(body: [u8]) -> Request {
   claim never panics
 
+  // Only a write function gives a write, and its register and values are those on the wire.
+  claim if succeeds and result is :write(write) {
+    body[0] is 0x06 | 0x10 and body.be16(1) == write.first and every i, value in write.values {
+      body.be16(if body[0] == 0x06 { 3 } else { 6 + 2 * i }) == value
+    }
+  }
+
+  claim if succeeds and result is :read(read) {
+    (body[0], read.bank) is (0x03, :holding) | (0x04, :input)
+      and body.be16(1) == read.first
+      and body.be16(3) == read.count
+  }
+
   request = match body {
     [0x03, ..] => parse_read(:holding, body[1..])
     [0x04, ..] => parse_read(:input, body[1..])
@@ -78,7 +91,15 @@ fn parse_write_many(fields: [u8]) -> Request? {
 
 // ## Replies
 
+pub spec fn holds_values(reply: [u8], values: [u16]) -> Bool {
+  reply.size == 2 + 2 * values.size
+    and reply[1] == 2 * values.size
+    and every i, value in values { reply.be16(2 + 2 * i) == value }
+}
+
 pub fn read_reply(request: [u8], values: [u16]) -> List<u8> {
+  claim holds_values(result, values)
+
   var body: List<u8> = [request[0], u8(2 * values.size)]
   for value in values { body.put_be16(value) }
   body

@@ -18,6 +18,14 @@ pub const options: listener.Options = listener.Options {
 }
 
 pub fn handle_connection(edit connection: listener.Connection) {
+  // It writes only what the client's latest frame asked for, so it never makes up a reset.
+  claim before save_write(unit, written) {
+    last modbus.parse_header returned some(asked)
+      and asked.unit == unit
+      and last modbus.parse_request(body) returned :write(written)
+      and last listener.Connection.read_exact returned body
+  }
+
   loop {
     connection.mark_idle()  // A shutdown doesn't wait for a connection that is between requests.
 
@@ -36,6 +44,11 @@ pub fn handle_connection(edit connection: listener.Connection) {
 pub fn send_goodbye(_socket: net.Conn, _reason: listener.EndReason) {}
 
 fn respond(unit: u8, request: [u8]) -> List<u8> {
+  // A read's reply holds the values of the registers that it asked for.
+  claim if succeeds and modbus.parse_request(request) returns :read(asked) {
+    last registers.read(_, unit, asked) returned values and modbus.holds_values(result, values)
+  }
+
   match modbus.parse_request(request) {
     :read(read) => modbus.read_reply(request, registers.read(database.state().plant, unit, read))
     :write(write) => {
@@ -47,9 +60,11 @@ fn respond(unit: u8, request: [u8]) -> List<u8> {
 
 // Writes all of the registers or none, and waits until that's on disk.
 fn save_write(unit: u8, write: modbus.Write) {
+  claim before state.State.write(_, target, written) { target == unit and written == write }
+
   database.change(
     rules.no_caller(),
-    (state, _) => state.write(unit, write),
+    (saved, _) => saved.write(unit, write),
   ) catch error.Error(failure) {
     Log.line("can't save a write: {failure}")
     fail Exception.device_failure
