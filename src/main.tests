@@ -145,6 +145,22 @@ test "a restart doesn't end a lockout" {
   })
 }
 
+test "a reset in a refused write doesn't count, and a confirmed one survives a power failure" {
+  with_server(speed: 3_600, () => {
+    expect set("a", controller, spill_register, 100)
+    wait(3s)
+    expect send("a", hex("0001 0000 000b ff 10 0000 0002 04 0001 0065"))
+      == hex("0001 0000 0003 ff 90 03")
+    wait(1s)
+    expect input("a", controller, supply_register) == locked_out
+
+    expect set("a", controller, reset_register, 1)
+    power_loss()
+    start([])
+    expect input("b", controller, supply_register) == 0
+  })
+}
+
 test "whatever fails, a lockout that a client has seen is kept" {
   with_server(() => {
     was_seen = simulate(() => {

@@ -104,7 +104,22 @@ test "a vessel that runs low during a lockout is reported as low and waiting" {
 type Position = Int where 0 <= it < 3
 type Minutes = Int where 0 <= it <= 300
 
-data Installed { rating: layout.VesselRating, chill_litres: layout.Litres }
+data Installed { rating: layout.VesselRating, chill_litres: layout.Litres, has_new_branch: Bool }
+
+// Addresses count from 1. A vessel without a new branch shares that of the one before it.
+fn branches_of(installed: [Installed]) -> List<layout.Branch> {
+  var branches = List<layout.Branch>()
+  for index, item in installed {
+    rating = layout.VesselRating { ..item.rating, address: index + 1 }
+    if not item.has_new_branch and branches.pop() is some(branch) {
+      branches.push(layout.Branch { ..branch, vessels: branch.vessels + [rating] })
+    } else {
+      branches.push(layout.Branch { chill_litres: item.chill_litres, vessels: [rating] })
+    }
+  }
+
+  branches
+}
 
 type Step =
   | pass(Minutes)
@@ -118,11 +133,7 @@ test "every register stays readable, and the rules hold, whatever clients write"
   installed: [Installed; 3],
   steps: List<Step>,
 ) {
-  branches = List.filled_by(3, i => layout.Branch {
-    chill_litres: installed[i].chill_litres,
-    vessels: [layout.VesselRating { ..installed[i].rating, address: i + 1 }],
-  })
-
+  branches = branches_of(installed)
   var plant = Plant(layout.Layout { room, supply_litres_per_minute, trunk_chill_litres, branches })
   var was_damaged = [false; 3], needs_reset = false
   for step in steps {
@@ -152,4 +163,63 @@ test "every register stays readable, and the rules hold, whatever clients write"
       if not was_damaged[index] { expect gauges[6] <= 150 and gauges[7] == 0 }
     }
   }
+}
+
+// ## Several vessels low at once, which those sessions seldom reach
+
+type FewLitres = Int where 1 <= it <= 5
+type FastBoilOff = Int where 10_000 <= it <= 50_000
+type ModestSupply = Int where 10 <= it <= 60
+
+data SmallVessel {
+  minimum_litres: FewLitres,
+  spare_litres: FewLitres,
+  boil_off_ml_per_day: FastBoilOff,
+  chill_litres: FewLitres,
+  has_new_branch: Bool,
+}
+
+fn SmallVessel.installed(self) -> Installed {
+  rating = layout.VesselRating {
+    address: 1,
+    capacity_litres: @minimum_litres + @spare_litres,
+    minimum_litres: @minimum_litres,
+    boil_off_ml_per_day: @boil_off_ml_per_day,
+  }
+
+  Installed { rating, chill_litres: @chill_litres, has_new_branch: @has_new_branch }
+}
+
+test "after a long lockout, low vessels recover as fast as the supply allows, and are then filled" (
+  supply_litres_per_minute: ModestSupply,
+  trunk_chill_litres: FewLitres,
+  vessels: [SmallVessel; 5],
+) {
+  room = layout.RoomRating { cubic_metres: 20_000 }
+  branches = branches_of(vessels.map(vessel => vessel.installed()))
+  var plant = Plant(layout.Layout { room, supply_litres_per_minute, trunk_chill_litres, branches })
+  set(edit plant, 255, 2, [5_000])
+  while inputs(plant, 255, 4)[0] < 3 { plant.run_for(10 * minute) }
+  set(edit plant, 255, 0, [1])
+
+  // A shared branch is chilled once. Boil-off and warming take under 8% of the supply, and each
+  // vessel may overshoot its minimum by a second's worth.
+  chill = (trunk_chill_litres + branches.sum(branch => branch.chill_litres)) * litre
+  missing = plant.vessels.sum(vessel => max(vessel.rating.minimum() - vessel.level, 0))
+  useful_flow = supply_litres_per_minute * litre / minute * 92 / 100
+  var low = [u8(1), 2, 3, 4, 5].filter(unit => inputs(plant, unit, 8) == [1])
+  var unfilled = copy low
+  for _ in 0..(chill + missing).ceil_div(useful_flow) + vessels.size {
+    plant.run_for(1)
+    low.retain(unit => inputs(plant, unit, 8) == [1])
+    if low.is_empty() { break }
+  }
+
+  expect low == []
+  for _ in 0..10 * minute {
+    unfilled.retain(unit => inputs(plant, unit, 0)[0] + 1 < inputs(plant, unit, 1)[0])
+    plant.run_for(1)
+  }
+
+  expect unfilled == []
 }
