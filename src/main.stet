@@ -12,10 +12,12 @@ import server/rules
 import server/saved_state
 import ./layout { Layout }
 import ./pacer
+import ./room
 import ./state { database }
 import ./talk
 
-// Registers are written only for a connection, so the pacer and start-up can't reset a lockout.
+// The room takes commands only from a connection, so the pacer and start-up can't reset a lockout.
+claim never uses room.Room.apply except [state.State.write]
 claim never uses state.State.write except [talk.save_write]
 claim never uses talk.save_write except [talk.handle_connection]
 
