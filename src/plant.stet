@@ -78,46 +78,6 @@ pub fn Plant.run_for(edit self, seconds: Size) {
   }
 }
 
-// Each vessel that had sound insulation, and nothing against it, still has nothing against it.
-pub spec fn Plant.blames_no_sound_vessel_since(self, earlier: Plant) -> Bool {
-  @vessels.size == earlier.vessels.size and every index, vessel in earlier.vessels {
-    if vessel.evidence.is_clean() and vessel.heat_leak <= 150 {
-      @vessels[index].evidence.is_clean()
-    }
-  }
-}
-
-// Liquid has reached the vessel in this second, or else its pipe has got colder.
-spec fn is_served(vessel: Vessel, pipe: Pipe, pipe_before: Pipe) -> Bool {
-  vessel.inflow > 0 or pipe.chill_cost(vessel.branch) < pipe_before.chill_cost(vessel.branch)
-}
-
-pub spec fn Plant.low_count(self) -> Int { @vessels.count(vessel => vessel.is_below_minimum()) }
-
-// A second's supply, split among the vessels that are below their minimum.
-spec fn Plant.urgent_share(self) -> Int { @layout.flow() / max(@low_count(), 1) }
-
-// The vessel and the pipe are as they were at the start of the second.
-spec fn has_had_share(inflow: Int, share: Int, vessel: Vessel, pipe: Pipe) -> Bool {
-  min(share - pipe.chill_cost(vessel.branch), vessel.headroom()) <= inflow <= share
-}
-
-spec fn Plant.is_cold_or_urgent(self, branch: Size) -> Bool {
-  @pipe.is_cold(branch)
-    or any vessel in @vessels { vessel.branch == branch and vessel.is_below_minimum() }
-}
-
-// All the liquid that has left the supply.
-pub spec fn Plant.drawn(self) -> Int { @delivered + @vented }
-
-// The liquid that's in the vessels.
-spec fn Plant.stored(self) -> Int { @vessels.sum(vessel => vessel.level) }
-
-// Whatever was in a vessel or has been drawn since, and isn't in a vessel now.
-spec fn Plant.boiled_since(self, earlier: Plant) -> Int {
-  earlier.stored() + @drawn() - earlier.drawn() - @stored()
-}
-
 // Simulates one second, in which the supply is shared equally among the open valves.
 fn Plant.tick(edit self) {
   spec before = old self
@@ -147,7 +107,7 @@ fn Plant.tick(edit self) {
   // Between them they draw the whole supply, unless one is filled to the top.
   claim before.room.is_locked_out()
     or before.low_count() == 0
-    or @drawn() - before.drawn() == before.low_count() * before.urgent_share()
+    or @drawn_since(before) == before.low_count() * before.urgent_share()
     or any index, vessel in before.vessels {
       vessel.is_below_minimum() and @vessels[index].inflow == vessel.headroom()
     }
@@ -168,7 +128,7 @@ fn Plant.tick(edit self) {
     }
   }
 
-  claim if before.room.supply is :cautious and @drawn() > before.drawn() {
+  claim if before.room.supply is :cautious and @drawn_since(before) > 0 {
     any vessel in before.vessels { before.is_cold_or_urgent(vessel.branch) }
   }
 
@@ -179,7 +139,7 @@ fn Plant.tick(edit self) {
   claim @vented == before.vented + @pipe.chilling_since(before.pipe)
 
   // No more is drawn than the supply gives.
-  claim 0 <= @drawn() - before.drawn() <= @layout.flow()
+  claim 0 <= @drawn_since(before) <= @layout.flow()
 
   // All the gas from chilling and boil-off goes into the room's air.
   claim @room.oxygen == before.room.oxygen_after_second(@boiled_since(before))
@@ -195,42 +155,32 @@ fn Plant.tick(edit self) {
   prove if is_urgent { open_count == before.low_count() }
   var boiled = 0
   for index in 0..@vessels.size {
+    // Where the liquid has gone so far.
     invariant @delivered == before.delivered + @vessels[..index].sum(vessel => vessel.inflow)
-
     invariant @pipe.has_only_carried_since(before.pipe)
     invariant @vented == before.vented + @pipe.chilling_since(before.pipe)
-    invariant 0
-      <= @delivered + @vented - before.drawn()
-      <= is_open[..index].count(each => each) * (@layout.flow() / max(open_count, 1))
-    invariant boiled + @vessels.sum(vessel => vessel.level)
-      == before.stored() + @delivered + @vented - before.drawn()
+    invariant boiled == @boiled_since(before)
 
+    // Each open valve has drawn its share, unless its vessel filled up.
+    spec offered = is_open[..index].count(each => each) * (@layout.flow() / max(open_count, 1))
+
+    invariant 0 <= @drawn_since(before) <= offered
+    invariant @drawn_since(before) == offered or any done in 0..index {
+      is_open[done] and @vessels[done].inflow == before.vessels[done].headroom()
+    }
+
+    // The vessels below their minimum have been served, by a pipe that has got no warmer.
     invariant every branch in 0..@pipe.branch_count() {
       @pipe.chill_cost(branch) <= before.pipe.chill_cost(branch)
     }
 
-    invariant every done in 0..index {
-      if is_open[done] and before.vessels[done].is_below_minimum() {
-        @pipe.is_carrying(@vessels[done].branch) and is_served(@vessels[done], @pipe, before.pipe)
+    invariant every done, vessel in before.vessels[..index] {
+      if is_open[done] and vessel.is_below_minimum() {
+        @pipe.is_carrying(@vessels[done].branch)
+          and is_served(@vessels[done], @pipe, before.pipe)
+          and has_had_share(@vessels[done].inflow, before.urgent_share(), vessel, before.pipe)
       }
     }
-
-    invariant every done in 0..index {
-      if is_urgent and is_open[done] {
-        has_had_share(
-          @vessels[done].inflow,
-          before.urgent_share(),
-          before.vessels[done],
-          before.pipe,
-        )
-      }
-    }
-
-    invariant @delivered + @vented - before.drawn()
-        == is_open[..index].count(each => each) * (@layout.flow() / max(open_count, 1))
-      or any done in 0..index {
-        is_open[done] and @vessels[done].inflow == before.vessels[done].headroom()
-      }
 
     invariant if before.room.supply is :cautious {
       every branch in 0..before.pipe.branch_count() {
@@ -257,4 +207,48 @@ fn Plant.tick(edit self) {
   @pipe.tick()
   @room.tick(boiled)
   @seconds += 1
+}
+
+// ## Terms for claims
+
+// Each vessel that had sound insulation, and nothing against it, still has nothing against it.
+pub spec fn Plant.blames_no_sound_vessel_since(self, earlier: Plant) -> Bool {
+  @vessels.size == earlier.vessels.size and every index, vessel in earlier.vessels {
+    if vessel.evidence.is_clean() and vessel.heat_leak <= 150 {
+      @vessels[index].evidence.is_clean()
+    }
+  }
+}
+
+// Liquid has reached the vessel in this second, or else its pipe has got colder.
+spec fn is_served(vessel: Vessel, pipe: Pipe, pipe_before: Pipe) -> Bool {
+  vessel.inflow > 0 or pipe.chill_cost(vessel.branch) < pipe_before.chill_cost(vessel.branch)
+}
+
+pub spec fn Plant.low_count(self) -> Int { @vessels.count(vessel => vessel.is_below_minimum()) }
+
+// A second's supply, split among the vessels that are below their minimum.
+spec fn Plant.urgent_share(self) -> Int { @layout.flow() / max(@low_count(), 1) }
+
+// The vessel and the pipe are as they were at the start of the second.
+spec fn has_had_share(inflow: Int, share: Int, vessel: Vessel, pipe: Pipe) -> Bool {
+  min(share - pipe.chill_cost(vessel.branch), vessel.headroom()) <= inflow <= share
+}
+
+spec fn Plant.is_cold_or_urgent(self, branch: Size) -> Bool {
+  @pipe.is_cold(branch)
+    or any vessel in @vessels { vessel.branch == branch and vessel.is_below_minimum() }
+}
+
+// The liquid that has left the supply.
+spec fn Plant.drawn_since(self, earlier: Plant) -> Int {
+  @delivered - earlier.delivered + @vented - earlier.vented
+}
+
+// The liquid that's in the vessels.
+spec fn Plant.stored(self) -> Int { @vessels.sum(vessel => vessel.level) }
+
+// Whatever was in a vessel or has been drawn since, and isn't in a vessel now.
+spec fn Plant.boiled_since(self, earlier: Plant) -> Int {
+  earlier.stored() + @drawn_since(earlier) - @stored()
 }

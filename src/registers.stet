@@ -43,9 +43,6 @@ pub fn read(plant: Plant, unit: u8, request: Read) -> List<u16> {
   for offset in 0..request.count {
     invariant values.size == offset
     invariant offset == 0 or has_registers(plant, unit, request.bank, request.first, offset)
-    invariant if request.bank is :input {
-      every done, value in values { is_true_alarm(plant, unit, request.first + done, value) }
-    }
 
     register = request.first + offset
     value = match (device, request.bank) {
