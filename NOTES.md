@@ -11,6 +11,7 @@
 3. A vessel below its minimum is never kept waiting for a more economical group.
 4. Boil-off from an opened lid is never counted as evidence of failing insulation.
 5. No vessel is overfilled, and every litre that's drawn either reaches a vessel or chills the pipe.
+6. All the gas from chilling, boil-off and spills reaches the room's air, however little there is.
 
 ## Other rules
 - A new plant has full vessels, a warm pipe and fresh air.
@@ -23,4 +24,5 @@
 - An open lid doesn't stop a fill. It adds eight times the rated boil-off, which fades over ten minutes once it's closed, and the reserve reflects that.
 - During a fill, the reserve uses the boil-off from just before it.
 - A branch counts as cold while it and the trunk need at most a tenth of their full chill. An idle pipe is 63% warm again after 45 minutes.
+- Gas rounds the oxygen down to a whole part per billion each second. So with the fans off, a trace of boil-off in a large room lowers it faster than it really would, by up to 0.009 percentage points a day.
 - Chilling for a vessel below its minimum goes on while the supply is cautious, so it can trip the lockout. That's how a layout ends up if its room is too small to clear the gas as fast as its pipe warms.

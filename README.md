@@ -121,12 +121,42 @@ The first three settings are shown at their defaults. A pipe's chill is the liqu
 
 ## What's proved
 
-For every layout:
+These hold for every layout. They're about calls that return, since only the parsing of a frame is proved never to panic.
 
-- Whenever oxygen is below 19.5%, the supply is locked out. In a second that begins in a lockout, every valve is shut and no liquid reaches a vessel.
-- Time never ends a lockout, and the only register write that does is the reset.
-- Outside a lockout, in each second that a vessel begins below its minimum, liquid reaches it or its pipe gets colder, and none goes to a vessel that has its minimum.
-- The only boil-off that's counted as evidence is what came through the walls. A vessel whose heat leak has never been over 150% is never suspect, whatever is done with its lid.
-- No vessel is overfilled. Liquid that's sent down the pipe either chills it or arrives, and the total delivered is exactly what the vessels received.
+**The lockout**
 
-The rest is only tested. That includes that a lockout survives crashes and restarts, that failing insulation is caught, what grouping saves, the hours of reserve, the physics of the air and the pipe, and the Modbus frames and what each register reports. The physics is plausible, and isn't calibrated against a real plant.
+- Whenever oxygen is below 19.5%, the supply is locked out, and nothing else locks it out. In a second that begins in a lockout, every valve is shut, nothing is drawn and no liquid reaches a vessel.
+- No change to the saved plant ends a lockout, or draws liquid during one, unless it's a write of 1 to the reset register. That write can only come from a client's frame, and never from start-up or the passing of time. The plant always accepts a reset that's sent by itself once oxygen is back to 19.5%.
+- No change gives the saved plant another layout, or turns its clock back.
+
+The rules about the saved plant's lockout, layout and clock are also checked at every save. They know a reset by a count that's private to src/state.stet, so new code in that file mustn't add to it. That a lockout survives crashes and restarts, and that a refused write saves nothing, are only tested.
+
+**Fills**
+
+- Outside a lockout, the vessels that begin a second below their minimum each get an equal share of the supply, less at most what it takes to chill their own pipe, or else are filled to the top. Unless one is, they draw the whole supply between them, to within a nanolitre each. None goes to a vessel that has its minimum.
+- The supply is never open below 20.0% oxygen, and doesn't open again before 20.4%. A cautious supply chills no warm branch, except one with a vessel below its minimum.
+- A vessel in the group has its valve open whenever its branch is cold, unless there's a lockout or a vessel is below its minimum.
+
+Who joins the group, the order in which it chills its branches, how long a request waits and what grouping saves are only tested.
+
+**Liquid and gas**
+
+- No vessel is overfilled, and no more is drawn in a second than the supply gives.
+- All that's drawn either reaches a vessel or chills the pipe. The total delivered is exactly what the vessels received, and the total spent on chilling is exactly what made the pipe colder.
+- All the liquid that's drawn or was in a vessel, and isn't in a vessel at the end of the second, goes into the room's air as gas. So does all of a spill. With the fans off, no amount is too small to lower the oxygen.
+
+How fast vessels boil off, the pipe warms and the air clears is only tested. The physics is plausible, and isn't calibrated against a real plant.
+
+**Lids and insulation**
+
+- The only boil-off that's counted as evidence is what came through the walls, and nothing is counted while a lid is open.
+- A vessel's heat leak changes only by a write to its own register for that. One whose heat leak has never been over 150% is never flagged, counted or listed as suspect, whatever is done with its lid.
+
+That failing insulation is caught after three hours, and cleared after one, is only tested.
+
+**What a monitor reads**
+
+- A read gives values exactly when its unit and all of its registers exist, and the reply's body holds those values.
+- The suspect flag, count and list, the last hour's boil-off, the oxygen, the supply's state, and the flag and count of vessels below their minimum all match the plant.
+
+The other registers, including the hours of reserve, are only tested. So are the frames' headers, the exception codes, and that a read sees the latest saved plant.
