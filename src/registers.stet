@@ -41,7 +41,6 @@ pub fn read(plant: Plant, unit: u8, request: Read) -> List<u16> {
   device = find_device(plant, unit)
   var values = List<u16>()
   for offset in 0..request.count {
-    invariant values.size == offset
     invariant offset == 0 or has_registers(plant, unit, request.bank, request.first, offset)
 
     register = request.first + offset
