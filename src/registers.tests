@@ -99,6 +99,39 @@ test "a vessel that runs low during a lockout is reported as low and waiting" {
   expect inputs(plant, 255, 3, 3) == [2, 1, 0]
 }
 
+// The supply gives 60 litres an hour, and at its worst the vessel loses 100.
+fn slowly_supplied(capacity_litres: layout.Litres) -> Plant {
+  rating = layout.VesselRating {
+    address: 1,
+    capacity_litres,
+    minimum_litres: capacity_litres - 100,
+    boil_off_ml_per_day: 48_000,
+  }
+
+  Plant(layout.Layout {
+    room: layout.RoomRating { cubic_metres: 5_000 },
+    supply_litres_per_minute: 1,
+    branches: [layout.Branch { chill_litres: 4, vessels: [rating] }],
+  })
+}
+
+test "a vessel that leaks faster than it can be filled is singled out, even if it's soon dry" {
+  var plant = slowly_supplied(each(1_000, 150))
+  set(edit plant, 1, 1, [5_000])
+  plant.run_for(3 * hour)
+  expect inputs(plant, 1, 7, 3) == [1, 1, 3]
+  expect inputs(plant, 255, 200) == [1]
+}
+
+test "insulation that fails during a fill shortens the reserve" {
+  var plant = slowly_supplied(1_000)
+  while inputs(plant, 1, 9) != [3] { plant.run_for(1) }
+  set(edit plant, 1, 1, [5_000])
+  plant.run_for(20 * hour)
+  expect inputs(plant, 1, 0) == [1_094]
+  expect inputs(plant, 1, 4) == [10]
+}
+
 // ## Any session on any plant
 
 type Position = Int where 0 <= it < 3
