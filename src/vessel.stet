@@ -110,11 +110,20 @@ pub fn Vessel.tick(edit self, inflow: Volume) -> Volume {
 
   claim @level == old @level + inflow - result and @inflow == inflow
 
+  // The reserve is never out of date.
+  claim @level == 0 or every mark: Volume { @seconds_until(mark) == max(@level - mark, 0) / result }
+
   // All that's ever counted as evidence is the heat that came through the walls.
-  spec is_undisturbed = old @settling == 0 and inflow == 0
+  spec is_settled = old @settling == 0
+  spec percent_lost = (100 * result).ceil_div((old @rating).boil_off())
+  claim if is_settled {
+    percent_lost == @heat_leak or (@level == 0 and percent_lost < @heat_leak)
+  }
+
+  // Nothing but a lid can hide a loss that's over the limit, and running dry clears no vessel.
   claim @evidence
-    == if is_undisturbed and @level > 0 {
-      (old @evidence).with_second(@heat_leak)
+    == if is_settled and (percent_lost > 150 or @level > 0) {
+      (old @evidence).with_second(percent_lost)
     } else {
       old @evidence
     }
