@@ -57,7 +57,7 @@ A vessel is due once it's nine tenths of the way from full to its minimum. It jo
 
 Over 60 days, the default plant spends 180 litres on chilling, where filling each vessel alone would spend 570.
 
-Insulation is suspect after three hours of evidence in a row that each average over 150% of the rated boil-off, and one hour within that limit clears it. Nothing is evidence while the lid is open or for 15 minutes after, or while the vessel is being filled or is dry.
+Insulation is suspect after three hours of evidence in a row that each average over 150% of the rated boil-off, and one hour within that limit clears it. Nothing is evidence while the lid is open or for 15 minutes after. Fills are metered, so they hide nothing. A dry vessel gives evidence only while it boils off a fill at over that limit.
 
 ## Registers
 

@@ -1,4 +1,4 @@
-// Judges a vessel's insulation from how fast its level falls while it's undisturbed.
+// Judges a vessel's insulation from how fast it loses liquid while its lid is closed.
 import server/store
 import ./units { hour }
 

@@ -41,7 +41,7 @@ pub type Vessel {
   pub readonly is_lid_open: Bool = false,
   lid_heat: FadeTime = 0,    // the seconds until the heat that came in by the lid is gone
   settling: SettleTime = 0,  // the seconds until boil-off counts as evidence again
-  latest_loss: Volume,       // how far the level was last seen to fall in a second
+  latest_loss: Volume,       // the boil-off in the last second that left any liquid
   pub readonly evidence: Evidence = Evidence(),
 }
   // A vessel is never overfilled.
@@ -84,7 +84,7 @@ pub spec fn Vessel.differs_only_in_demand(self, other: Vessel) -> Bool {
   identical(self, Vessel { ..other, demand: @demand })
 }
 
-// How long the level would take to fall to `mark`, if it went on falling as it is now.
+// How long the level would take to fall to `mark`, at its present boil-off and with no fill.
 pub fn Vessel.seconds_until(self, mark: Volume) -> Int { max(@level - mark, 0) / @latest_loss }
 
 pub fn Vessel.apply(edit self, command: VesselCommand) {
@@ -136,13 +136,13 @@ pub fn Vessel.tick(edit self, inflow: Volume) -> Volume {
   loss = min(@wall_boil_off() + @lid_boil_off(), @level)
   @level -= loss
 
-  // This goes by what a level gauge and a lid switch could tell, and never by `heat_leak`. A fill
-  // hides the loss, and a dry vessel loses nothing, which says nothing good about its insulation.
-  if inflow == 0 and @level > 0 {
-    @latest_loss = loss
-    if @settling == 0 {
-      @evidence = @evidence.with_second((loss * 100).ceil_div(@rating.boil_off()))
-    }
+  // This goes by what a level gauge, a flow meter and a lid switch could tell, and never by
+  // `heat_leak`. A dry vessel would have lost more if it could, so its loss only counts against it.
+  is_dry = @level == 0
+  if not is_dry { @latest_loss = loss }
+  percent = (loss * 100).ceil_div(@rating.boil_off())
+  if @settling == 0 and (not is_dry or percent > insulation.limit_percent) {
+    @evidence = @evidence.with_second(percent)
   }
 
   if not @is_lid_open {
