@@ -142,6 +142,26 @@ test "a group chills one branch at a time" {
   expect plant.open_valves() == [true, true, true]
 }
 
+// Each branch has one vessel, which has asked for a top-up.
+fn with_requests(trunk_chill_litres: layout.Litres, branch_chills: [layout.Litres]) -> Plant {
+  branches = List.filled_by(branch_chills.size, i => Branch {
+    chill_litres: branch_chills[i],
+    vessels: [rated(i + 1, 120)],
+  })
+
+  var plant = Plant(Layout { trunk_chill_litres, branches })
+  plant.run_for(1)
+  for index in 0..branches.size { plant.command_vessel(index, :request_fill) }
+  plant
+}
+
+test "a group on many short branches doesn't trip the lockout" {
+  var plant = with_requests(12, List.filled(100, 1))
+  plant.run_for(hour)
+  expect not plant.room.is_locked_out()
+  expect plant.vessels.all(vessel => vessel.demand is :idle)
+}
+
 test "requests made close together share one chill, however often they're repeated" {
   var plant = with_levels([115, 120, 115])
   for minutes in 0..20 {
