@@ -61,6 +61,11 @@ pub fn Pipe.is_cold(self, branch: Size) -> Bool {
   10 * @chill_cost(branch) <= @full_chill_cost(branch)
 }
 
+// Whether the branch or the trunk needs over a tenth of its own full chill.
+pub spec fn Pipe.has_warm_section(self, branch: Size) -> Bool {
+  any section in [@trunk, @branches[branch]] { section.warmth > section.full_warmth / 10 }
+}
+
 // Whether liquid has been sent toward this branch in the current second.
 pub spec fn Pipe.is_carrying(self, branch: Size) -> Bool {
   branch < @branches.size and @trunk.is_carrying and @branches[branch].is_carrying

@@ -236,7 +236,7 @@ spec fn has_had_share(inflow: Int, share: Int, vessel: Vessel, pipe: Pipe) -> Bo
 }
 
 spec fn Plant.is_cold_or_urgent(self, branch: Size) -> Bool {
-  @pipe.is_cold(branch)
+  not @pipe.has_warm_section(branch)
     or any vessel in @vessels { vessel.branch == branch and vessel.is_below_minimum() }
 }
 

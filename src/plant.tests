@@ -162,6 +162,22 @@ test "a group on many short branches doesn't trip the lockout" {
   expect plant.vessels.all(vessel => vessel.demand is :idle)
 }
 
+// It takes 14.8 litres to bring the default room from caution to a lockout, which is more than a
+// tenth of any of these pipes.
+type TrunkChill = Int where 1 <= it <= 40
+type BranchChill = Int where 1 <= it <= 4
+
+test "top-ups finish without a lockout, whatever the shape of the pipe" (
+  trunk_chill: TrunkChill,
+  branch_chills: [BranchChill; 25],
+) {
+  var plant = with_requests(trunk_chill, branch_chills.map(chill => layout.Litres(chill)))
+  while plant.vessels.any(vessel => vessel.demand is not :idle) {
+    plant.run_for(minute)
+    expect not plant.room.is_locked_out() and plant.seconds < 4 * hour
+  }
+}
+
 test "requests made close together share one chill, however often they're repeated" {
   var plant = with_levels([115, 120, 115])
   for minutes in 0..20 {
