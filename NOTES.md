@@ -23,6 +23,6 @@
 - A vessel that's less than a tenth of the way to being due is topped up only on request.
 - An open lid doesn't stop a fill. It adds eight times the rated boil-off, which fades over ten minutes once it's closed, and the reserve reflects that.
 - During a fill, the reserve is how long the vessel would last if the fill stopped now.
-- A branch counts as cold while it and the trunk need at most a tenth of their full chill. An idle pipe is 63% warm again after 45 minutes.
+- A branch counts as cold while it and the trunk each need at most a tenth of their own full chill. An idle pipe is 63% warm again after 45 minutes.
 - Gas rounds the oxygen down to a whole part per billion each second. So with the fans off, a trace of boil-off in a large room lowers it faster than it really would, by up to 0.009 percentage points a day.
 - Chilling for a vessel below its minimum goes on while the supply is cautious, so it can trip the lockout. That's how a layout ends up if its room is too small to clear the gas as fast as its pipe warms.

@@ -53,7 +53,7 @@ The pipe is a trunk with branches, and open valves share the supply equally. An 
 3. **Below 20.0% oxygen, the supply is cautious** until that's back to 20.4%. Fills go on through cold branches, but no warm one is chilled.
 4. **Otherwise the group is filled to the top,** chilling one branch at a time.
 
-A vessel is due once it's nine tenths of the way from full to its minimum. It joins the group sooner if that's cheap: one that's 40% of the way to being due joins if it adds no more than 40% of the chilling that it would need alone. A requested fill joins at once if there's a group or its branch is cold, and otherwise waits up to 15 minutes for company.
+A vessel is due once it's nine tenths of the way from full to its minimum. It joins the group sooner if that's cheap: one that's 40% of the way to being due joins if it adds no more than 40% of the chilling that it would need alone. A requested fill joins at once if there's a group or it adds no more than 10%, and otherwise waits up to 15 minutes for company.
 
 Over 60 days, the default plant spends 180 litres on chilling, where filling each vessel alone would spend 570.
 

@@ -24,9 +24,9 @@ pub fn extend_group(edit vessels: [Vessel], pipe: Pipe) {
       pipe.chill_cost(vessel.branch)
     }
 
-    is_request_ready = vessel.demand is :requested(seconds_left)
-      and (seconds_left == 0 or is_trunk_booked or pipe.is_cold(vessel.branch))
     cost_alone = pipe.full_chill_cost(vessel.branch)
+    is_request_ready = vessel.demand is :requested(seconds_left)
+      and (seconds_left == 0 or is_trunk_booked or 10 * extra_cost <= cost_alone)
     if is_request_ready or is_worth_topping_up(vessel, extra_cost, cost_alone) {
       vessel.join_group()
     }

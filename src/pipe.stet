@@ -14,6 +14,8 @@ pub Section is store.Row
 
 fn Section.new(full_warmth: Volume) -> Section { Section { full_warmth, warmth: full_warmth } }
 
+fn Section.is_cold(self) -> Bool { 10 * @warmth <= @full_warmth }
+
 // Returns how much of the liquid comes out of the far end.
 fn Section.carry(edit self, liquid: Volume) -> Volume {
   boiled = min(liquid, @warmth)
@@ -52,13 +54,13 @@ pub fn Pipe.full_chill_cost(self, branch: Size) -> Size {
   @trunk.full_warmth + @branches[branch].full_warmth
 }
 
+// Each section is judged by itself, or a cold trunk would hide any number of short, warm branches.
 pub fn Pipe.is_cold(self, branch: Size) -> Bool {
-  // A branch is cold while it and the trunk need at most a tenth of their full chill.
-  claim result
-    == (@trunk.warmth + @branches[branch].warmth
-      <= (@trunk.full_warmth + @branches[branch].full_warmth) / 10)
+  require branch < @branches.size
 
-  10 * @chill_cost(branch) <= @full_chill_cost(branch)
+  claim result == not @has_warm_section(branch)
+
+  @trunk.is_cold() and @branches[branch].is_cold()
 }
 
 // Whether the branch or the trunk needs over a tenth of its own full chill.

@@ -157,7 +157,7 @@ fn with_requests(trunk_chill_litres: layout.Litres, branch_chills: [layout.Litre
 
 test "a group on many short branches doesn't trip the lockout" {
   var plant = with_requests(12, List.filled(100, 1))
-  plant.run_for(hour)
+  plant.run_for(2 * hour)
   expect not plant.room.is_locked_out()
   expect plant.vessels.all(vessel => vessel.demand is :idle)
 }
@@ -197,6 +197,15 @@ test "a request doesn't wait if its pipe is still cold" {
   plant.command_vessel(1, :request_fill)
   plant.run_for(minute)
   expect plant.levels() == [120, 120, 120]
+}
+
+test "a request on a short, warm branch doesn't wait while the trunk is still cold" {
+  var plant = with_requests(12, [1, 1])
+  plant.command_vessel(1, :withdraw_request)
+  while plant.vessels[0].demand is not :idle { plant.run_for(1) }
+  plant.command_vessel(1, :request_fill)
+  plant.run_for(1)
+  expect plant.open_valves() == [false, true]
 }
 
 test "withdrawing stops a request, but not a fill that the vessel needs" {
