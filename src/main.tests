@@ -132,6 +132,17 @@ test "while the disk is full, writes are refused and time stands still" {
   })
 }
 
+test "a server that restarts on a full disk still shows its lockout" {
+  with_server(() => {
+    expect set("before", controller, spill_register, 100)
+    set_disk_fault(:full)
+    wait(5s)
+    send_sigterm()
+    start([])
+    expect call("after", controller, 0x04, supply_register, 1) == [0x04, 2, 0, locked_out]
+  })
+}
+
 test "a restart doesn't end a lockout" {
   with_server(speed: 3_600, () => {
     expect set("before", controller, spill_register, 100)
