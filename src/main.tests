@@ -2,7 +2,7 @@
 import codec
 import tasks
 import server/scenarios {
-  checkpoint, power_loss, send_sigterm, set_disk_fault, start, wait, write_bytes,
+  checkpoint, kill, power_loss, send_sigterm, set_disk_fault, start, wait, write_bytes,
 }
 import ./modbus
 
@@ -140,6 +140,44 @@ test "a server that restarts on a full disk still shows its lockout" {
     send_sigterm()
     start([])
     expect call("after", controller, 0x04, supply_register, 1) == [0x04, 2, 0, locked_out]
+  })
+}
+
+test "however it stopped, a server on a full disk shows its plant, and later carries on" {
+  with_server(() => {
+    expect set("before", controller, spill_register, 100)
+    set_disk_fault(:full)
+    wait(each(0s, 5s))
+    match each(0..3) {
+      0 => send_sigterm()
+      1 => kill()
+      else => power_loss()
+    }
+
+    start([])
+    expect input("after", controller, supply_register) == locked_out
+    expect call("after", 7, 0x06, 0, 1) == [0x86, 0x04]
+    paused_at = input("after", controller, 7)
+
+    set_disk_fault(:ok)
+    wait(1m)
+    expect set("after", 7, 0, 1)
+    expect input("after", controller, 7) > paused_at
+  })
+}
+
+test "a server won't start on a disk that can't sync, and loses nothing by trying" {
+  with_server(() => {
+    expect set("before", controller, spill_register, 100)
+    send_sigterm()
+    set_disk_fault(:error)
+    since = checkpoint()
+    start([])
+    expect since.exit_codes() == [1]
+
+    set_disk_fault(:ok)
+    start([])
+    expect input("after", controller, supply_register) == locked_out
   })
 }
 
