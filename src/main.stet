@@ -37,7 +37,12 @@ fn read_layout() -> Layout? {
 
 fn install(given: Layout?) {
   chosen = given else layout.standard()
-  database.change(rules.no_caller(), (state, _) => state.install(chosen))
+
+  // A restart saves nothing, so that it can show the plant even if the disk is full.
+  if not database.state().is_installed {
+    database.change(rules.no_caller(), (state, _) => state.install(chosen))
+  }
+
   if given is not none and database.state().plant.layout != chosen {
     fail config.exit_error(
       2,

@@ -8,7 +8,7 @@ import ./registers
 
 pub type State {
   pub readonly plant: Plant = Plant(layout.standard()),
-  is_installed: Bool = false,  // Until then, the plant is only a placeholder.
+  pub readonly is_installed: Bool = false,  // Until then, the plant is only a placeholder.
   resets: Int = 0,  // The rules can't see a request, so this tells them that one was a reset.
 }
 
