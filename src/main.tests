@@ -132,6 +132,19 @@ test "while the disk is full, writes are refused and time stands still" {
   })
 }
 
+test "a reply doesn't wait for a slow disk to save the writes that were sent after it" {
+  with_server(() => {
+    set_disk_fault(:slow(2s))
+    poll = hex("0001 0000 0006 ff 04 0003 0001")
+    first_write = hex("0002 0000 0006 01 06 0000 0001")
+    second_write = hex("0003 0000 0006 02 06 0000 0001")
+    expect write_bytes("monitor", poll + first_write + second_write, 1s).bytes()
+      == hex("0001 0000 0005 ff 04 02 0000")
+    expect send("monitor", []) == first_write
+    expect send("monitor", []) == second_write
+  })
+}
+
 test "a server that restarts on a full disk still shows its lockout" {
   with_server(() => {
     expect set("before", controller, spill_register, 100)
