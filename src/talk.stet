@@ -32,7 +32,7 @@ pub fn handle_connection(edit connection: listener.Connection) {
     // After a bad header, there's no telling where the next frame begins.
     header = modbus.parse_header(connection.read_exact(modbus.header_size)) else return
     request = connection.read_exact(header.body_size)
-    reply = respond(header.unit, request) catch exception {
+    reply = respond(edit connection, header.unit, request) catch Exception(exception) {
       modbus.exception_reply(request, exception)
     }
 
@@ -43,7 +43,7 @@ pub fn handle_connection(edit connection: listener.Connection) {
 // Modbus has no message for the end of a connection.
 pub fn send_goodbye(_socket: net.Conn, _reason: listener.EndReason) {}
 
-fn respond(unit: u8, request: [u8]) -> List<u8> {
+fn respond(edit connection: listener.Connection, unit: u8, request: [u8]) -> List<u8> {
   // A read's reply holds the values of the registers that it asked for.
   claim if succeeds and modbus.parse_request(request) returns :read(asked) {
     last registers.read(_, unit, asked) returned values and modbus.holds_values(result, values)
@@ -52,6 +52,7 @@ fn respond(unit: u8, request: [u8]) -> List<u8> {
   match modbus.parse_request(request) {
     :read(read) => modbus.read_reply(request, registers.read(database.state().plant, unit, read))
     :write(write) => {
+      connection.flush()  // Earlier replies may be held back, and mustn't wait for the disk.
       save_write(unit, write)
       modbus.write_reply(request)
     }
