@@ -151,12 +151,14 @@ How fast vessels boil off, the pipe warms and the air clears is only tested. The
 
 - The only boil-off that's counted as evidence is what came through the walls, and nothing is counted while a lid is open.
 - A vessel's heat leak changes only by a write to its own register for that. One whose heat leak has never been over 150% is never flagged, counted or listed as suspect, whatever is done with its lid.
+- Once the heat from a lid has settled, every second's boil-off that's over 150% is evidence, even during a fill. Four hours of that, with no better evidence between, always single a vessel out.
 
-That failing insulation is caught after three hours, and cleared after one, is only tested.
+That three whole hours are needed and are enough, that one clears a vessel, and that a lid takes 15 minutes to settle are only tested.
 
 **What a monitor reads**
 
 - A read gives values exactly when its unit and all of its registers exist, and the reply's body holds those values.
-- The suspect flag, count and list, the last hour's boil-off, the oxygen, the supply's state, and the flag and count of vessels below their minimum all match the plant.
+- The level, the hours of reserve, the suspect flag, count and list, the last hour's boil-off, the oxygen, the supply's state, and the flag and count of vessels below their minimum all match the plant.
+- After each second, the reserve is the level divided by that second's boil-off.
 
-The other registers, including the hours of reserve, are only tested. So are the frames' headers, the exception codes, and that a read sees the latest saved plant.
+The other registers are only tested. So are the frames' headers, the exception codes, and that a read sees the latest saved plant.

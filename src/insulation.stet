@@ -30,8 +30,23 @@ pub spec fn Evidence.is_clean(self) -> Bool {
   @bad_hours == 0 and @percent_sum <= limit_percent * @seconds
 }
 
+// The most evidence over the limit that it could take to single the vessel out. The unfinished hour
+// may not count, if it began within the limit.
+spec fn Evidence.seconds_to_suspect(self) -> Int {
+  claim 0 <= result <= 4 * 3_600 and (result == 0) == @is_suspect()
+
+  if @is_suspect() { return 0 }
+  hours = if @percent_sum >= 151 * @seconds { 3 - @bad_hours } else { 4 }
+  hours * 3_600 - @seconds
+}
+
 pub fn Evidence.with_second(self, percent: Size) -> Evidence {
   claim if @is_clean() and percent <= limit_percent { result.is_clean() }
+
+  // Each second that's over the limit brings a vessel a second nearer to being singled out.
+  claim if percent > 150 and not @is_suspect() {
+    result.seconds_to_suspect() < @seconds_to_suspect()
+  }
 
   percent_sum = @percent_sum + percent
   if @seconds + 1 < hour {

@@ -256,6 +256,9 @@ spec fn is_true_of_plant(plant: Plant, register: Int, value: Int) -> Bool {
 
 spec fn is_true_of_vessel(vessel: Vessel, register: Int, value: Int) -> Bool {
   match register {
+    0 => value == vessel.level / 100_000_000
+    4 => value == min(vessel.seconds_until(0) / 360, 65_535)
+    5 => value == min(vessel.seconds_until(vessel.rating.minimum()) / 360, 65_535)
     6 => value == (vessel.evidence.last_hour_percent else 0)
     7 => (vessel.evidence.is_suspect(), value) is (true, 1) | (false, 0)
     8 => (vessel.is_below_minimum(), value) is (true, 1) | (false, 0)
