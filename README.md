@@ -129,13 +129,13 @@ These hold for every layout. They're about calls that return, since only the par
 - No change to the saved plant ends a lockout, or draws liquid during one, unless it's a write of 1 to the reset register. That write can only come from a client's frame, and never from start-up or the passing of time. The plant always accepts a reset that's sent by itself once oxygen is back to 19.5%.
 - No change gives the saved plant another layout, or turns its clock back.
 
-The rules about the saved plant's lockout, layout and clock are also checked at every save. They know a reset by a count that's private to src/state.stet, so new code in that file mustn't add to it. That a lockout survives crashes and restarts, and that a refused write saves nothing, are only tested.
+The rules about the saved plant's lockout, layout and clock are also checked at every save. They know a reset by a count that's private to src/state.stet. Each method there is proved to add to it only for a reset, and a new one needs the same claim. That a lockout survives crashes and restarts, and that a refused write saves nothing, are only tested.
 
 **Fills**
 
 - Outside a lockout, the vessels that begin a second below their minimum each get an equal share of the supply, less at most what it takes to chill their own pipe, or else are filled to the top. Unless one is, they draw the whole supply between them, to within a nanolitre each. None goes to a vessel that has its minimum.
 - The supply is never open below 20.0% oxygen, and doesn't open again before 20.4%. A cautious supply chills no warm branch, except one with a vessel below its minimum.
-- A vessel in the group has its valve open whenever its branch is cold, unless there's a lockout or a vessel is below its minimum.
+- A vessel in the group that isn't full gets liquid, or a colder pipe, in each second that its branch is cold, unless there's a lockout or a vessel is below its minimum.
 
 Who joins the group, the order in which it chills its branches, how long a request waits and what grouping saves are only tested.
 

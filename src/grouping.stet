@@ -8,6 +8,11 @@ pub fn extend_group(edit vessels: [Vessel], pipe: Pipe) {
   // Grouping changes nothing but what each vessel is waiting for.
   claim every index, vessel in vessels { vessel.differs_only_in_demand((old vessels)[index]) }
 
+  // It drops nobody from the group.
+  claim every index, vessel in old vessels {
+    if vessel.demand is :grouped { vessels[index].demand is :grouped }
+  }
+
   var is_branch_booked = List.filled(pipe.branch_count(), false)
   for vessel in vessels {
     if vessel.demand is :grouped { is_branch_booked[vessel.branch] = true }

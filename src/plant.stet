@@ -119,6 +119,17 @@ fn Plant.tick(edit self) {
     }
   }
 
+  // With no lockout and no vessel below its minimum, the group is served on each cold branch.
+  claim before.room.is_locked_out()
+    or before.low_count() > 0
+    or every index, vessel in before.vessels {
+      if vessel.demand is :grouped
+          and vessel.headroom() > 0
+          and before.pipe.is_cold(vessel.branch) {
+        is_served(@vessels[index], @pipe, before.pipe)
+      }
+    }
+
   // A cautious supply chills no warm branch, except one with a vessel below its minimum. If that
   // leaves it no branch, it doesn't chill the trunk either.
   claim if before.room.supply is :cautious {
@@ -153,6 +164,10 @@ fn Plant.tick(edit self) {
   }
 
   prove if is_urgent { open_count == before.low_count() }
+  prove before.room.is_locked_out() or is_urgent or every index, vessel in before.vessels {
+    if vessel.demand is :grouped and before.pipe.is_cold(vessel.branch) { is_open[index] }
+  }
+
   var boiled = 0
   for index in 0..@vessels.size {
     // Where the liquid has gone so far.
@@ -169,16 +184,20 @@ fn Plant.tick(edit self) {
       is_open[done] and @vessels[done].inflow == before.vessels[done].headroom()
     }
 
-    // The vessels below their minimum have been served, by a pipe that has got no warmer.
+    // The vessels with open valves have been served, by a pipe that has got no warmer.
     invariant every branch in 0..@pipe.branch_count() {
       @pipe.chill_cost(branch) <= before.pipe.chill_cost(branch)
     }
 
     invariant every done, vessel in before.vessels[..index] {
+      if is_open[done] and vessel.headroom() > 0 {
+        @pipe.is_carrying(@vessels[done].branch) and is_served(@vessels[done], @pipe, before.pipe)
+      }
+    }
+
+    invariant every done, vessel in before.vessels[..index] {
       if is_open[done] and vessel.is_below_minimum() {
-        @pipe.is_carrying(@vessels[done].branch)
-          and is_served(@vessels[done], @pipe, before.pipe)
-          and has_had_share(@vessels[done].inflow, before.urgent_share(), vessel, before.pipe)
+        has_had_share(@vessels[done].inflow, before.urgent_share(), vessel, before.pipe)
       }
     }
 

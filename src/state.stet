@@ -45,7 +45,7 @@ pub const database = saved_state.Database<State>.new()
 
 // Builds the plant on the first start. A saved one is never replaced, as that would end a lockout.
 pub fn State.install(edit self, chosen: Layout) {
-  claim @is_installed
+  claim @is_installed and @resets == old @resets
   claim if old @is_installed { identical(@plant, old @plant) }
 
   if not @is_installed { @plant = Plant(chosen) }
@@ -55,12 +55,16 @@ pub fn State.install(edit self, chosen: Layout) {
 pub fn State.run_for(edit self, seconds: Size) {
   require @is_installed
 
+  claim @resets == old @resets
+
   @plant.run_for(seconds)
 }
 
 // If this fails, so must the change, since the registers before the bad one have been written.
 pub fn State.write(edit self, unit: u8, request: Write) {
   require @is_installed
+
+  claim @resets == old @resets or registers.is_reset(unit, request)
 
   registers.write(edit @plant, unit, request)
   if registers.is_reset(unit, request) { @resets += 1 }
