@@ -149,7 +149,7 @@ How fast vessels boil off, the pipe warms and the air clears is only tested. The
 
 **Lids and insulation**
 
-- The only boil-off that's counted as evidence is what came through the walls, and nothing is counted while a lid is open.
+- The only boil-off that's counted as evidence is what came through the walls, and nothing is counted while a lid is open. An accepted write of 1 to a lid's register opens it.
 - A vessel's heat leak changes only by a write to its own register for that. One whose heat leak has never been over 150% is never flagged, counted or listed as suspect, whatever is done with its lid.
 - Once the heat from a lid has settled, every second's boil-off that's over 150% is evidence, even during a fill. Four hours of that, with no better evidence between, always single a vessel out.
 

@@ -81,6 +81,11 @@ pub fn write(edit plant: Plant, unit: u8, request: Write) {
           and request.values.get(1 - request.first) == plant.vessels[index].heat_leak))
   }
 
+  // A lid that's reported open is open, so its boil-off can't be taken for a leak.
+  claim if succeeds and unit != 255 and request.first == 0 and request.values.first() == 1 {
+    any vessel in plant.vessels { vessel.rating.address == unit and vessel.is_lid_open }
+  }
+
   device = find_device(plant, unit)
   for offset, value in request.values {
     register = request.first + offset
