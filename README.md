@@ -121,7 +121,7 @@ The first three settings are shown at their defaults. A pipe's chill is the liqu
 
 ## What's proved
 
-These hold for every layout. They're about calls that return, since only the parsing of a frame is proved never to panic.
+These hold for every layout. They're about calls that return, since only the parsing of a frame is proved never to panic. That the plant is built as its layout file says is only tested.
 
 **The lockout**
 
@@ -145,7 +145,7 @@ Who joins the group, the order in which it chills its branches, how long a reque
 - All that's drawn either reaches a vessel or chills the pipe. The total delivered is exactly what the vessels received, and the total spent on chilling is exactly what made the pipe colder.
 - All the liquid that's drawn or was in a vessel, and isn't in a vessel at the end of the second, goes into the room's air as gas. So does all of a spill. With the fans off, no amount is too small to lower the oxygen.
 
-How fast vessels boil off, the pipe warms and the air clears is only tested. The physics is plausible, and isn't calibrated against a real plant.
+How fast vessels boil off, the pipe warms and the air clears is only tested, and so is reading a spill's size from its register. The physics is plausible, and isn't calibrated against a real plant.
 
 **Lids and insulation**
 
