@@ -1,4 +1,4 @@
-import ./units { hour, minute }
+import ./units { day, hour, minute }
 
 fn standard_plant() -> Plant { Plant(layout.standard()) }
 
@@ -130,6 +130,116 @@ test "insulation that fails during a fill shortens the reserve" {
   plant.run_for(20 * hour)
   expect inputs(plant, 1, 0) == [1_094]
   expect inputs(plant, 1, 4) == [10]
+}
+
+// ## Chilling at the pace of the room's air
+
+fn oxygen_reading(plant: Plant) -> Int { inputs(plant, 255, 2)[0] }
+
+fn is_supply_open(plant: Plant) -> Bool { inputs(plant, 255, 3) == [0] }
+
+fn low_vessels(plant: Plant) -> Int { inputs(plant, 255, 4)[0] }
+
+fn meter(plant: Plant, first: u16) -> Int {
+  words = inputs(plant, 255, first, 2)
+  Int(words[0]) * 65_536 + words[1]
+}
+
+fn chilling_litres(plant: Plant) -> Int { meter(plant, 10) }
+
+fn in_room(cubic_metres: layout.CubicMetres) -> layout.Layout {
+  layout.Layout { ..layout.standard(), room: layout.RoomRating { cubic_metres } }
+}
+
+fn lone_vessel_branch(address: layout.Address, chill_litres: layout.Litres) -> layout.Branch {
+  rating = layout.VesselRating {
+    address,
+    capacity_litres: 50,
+    minimum_litres: 15,
+    boil_off_ml_per_day: 3_000,
+  }
+
+  layout.Branch { chill_litres, vessels: [rating] }
+}
+
+fn after_an_hour(chosen: layout.Layout) -> Plant {
+  var plant = Plant(chosen)
+  plant.run_for(hour)
+  plant
+}
+
+fn set_every_heat_leak(edit plant: Plant, percent: u16) {
+  for unit in 1..=plant.vessels.size { set(edit plant, u8(unit), 1, [percent]) }
+}
+
+fn drain_in_a_lockout_and_reset(edit plant: Plant) {
+  set(edit plant, 255, 2, [100])
+  set_every_heat_leak(edit plant, 5_000)
+  plant.run_for(12 * hour)
+  set_every_heat_leak(edit plant, 100)
+  plant.run_for(hour)
+  expect low_vessels(plant) == plant.vessels.size
+  set(edit plant, 255, 0, [1])
+}
+
+fn run_without_lockout(edit plant: Plant, seconds: Size) {
+  for _ in 0..seconds {
+    plant.run_for(1)
+    expect inputs(plant, 255, 3) != [2] and oxygen_reading(plant) >= 1_970
+  }
+}
+
+fn run_with_supply_open(edit plant: Plant, seconds: Size) {
+  for _ in 0..seconds {
+    plant.run_for(1)
+    expect is_supply_open(plant)
+  }
+}
+
+// The level is within a tenth of a litre of the top, and no fill is waiting or under way.
+fn is_fill_finished(plant: Plant, unit: u8) -> Bool {
+  gauges = inputs(plant, unit, 0, 2)
+  gauges[0] + 1 >= gauges[1] and holdings(plant, unit, 2) == [0]
+}
+
+test "after one reset, low vessels in a small room recover without another lockout" {
+  var plant = after_an_hour(in_room(100))
+  drain_in_a_lockout_and_reset(edit plant)
+  run_without_lockout(edit plant, 65 * minute)
+  expect low_vessels(plant) == 0
+  run_without_lockout(edit plant, 3 * hour - 65 * minute)
+  expect chilling_litres(plant) == 31
+}
+
+test "after one reset, low vessels on twelve branches recover without another lockout" {
+  branches = List.filled_by(12, i => lone_vessel_branch(i + 1, chill_litres: 8))
+  var plant = after_an_hour(layout.Layout { branches })
+  drain_in_a_lockout_and_reset(edit plant)
+  run_without_lockout(edit plant, 45 * minute)
+  expect low_vessels(plant) == 0
+  expect chilling_litres(plant) == 108
+}
+
+test "a requested fill in a small room takes one chill of its pipe" {
+  var plant = after_an_hour(in_room(70))
+  set(edit plant, 7, 2, [1])
+  run_with_supply_open(edit plant, hour)
+  expect is_fill_finished(plant, 7)
+  run_with_supply_open(edit plant, day)
+  expect chilling_litres(plant) == 20
+}
+
+test "a routine fill from a fast supply leaves the supply open" {
+  var plant = after_an_hour(layout.Layout {
+    ..layout.standard(),
+    supply_litres_per_minute: 3_000,
+    trunk_chill_litres: 50,
+  })
+
+  set(edit plant, 1, 2, [1])
+  run_with_supply_open(edit plant, 30 * minute)
+  expect is_fill_finished(plant, 1)
+  expect chilling_litres(plant) == 54
 }
 
 // ## Any session on any plant
