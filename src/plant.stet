@@ -143,6 +143,11 @@ fn Plant.tick(edit self) {
     any vessel in before.vessels { before.is_cold_or_urgent(vessel.branch) }
   }
 
+  // Chilling alone never takes the oxygen below the floor, and there's none at or under it.
+  claim @vented == before.vented
+    or before.room.diluted(before.room.oxygen, @vented - before.vented) >= before.oxygen_floor()
+  claim if before.room.oxygen <= before.oxygen_floor() { @vented == before.vented }
+
   // What's counted as delivered is exactly what the vessels received.
   claim @delivered == before.delivered + @vessels.sum(vessel => vessel.inflow)
 
@@ -245,6 +250,10 @@ spec fn is_served(vessel: Vessel, pipe: Pipe, pipe_before: Pipe) -> Bool {
 }
 
 pub spec fn Plant.low_count(self) -> Int { @vessels.count(vessel => vessel.is_below_minimum()) }
+
+spec fn Plant.oxygen_floor(self) -> Int {
+  if @room.supply is :open and @low_count() == 0 { 200_000_000 } else { 197_000_000 }
+}
 
 // A second's supply, split among the vessels that are below their minimum.
 spec fn Plant.urgent_share(self) -> Int { @layout.flow() / max(@low_count(), 1) }

@@ -366,3 +366,49 @@ test "after a long lockout, low vessels recover as fast as the supply allows, an
 
   expect unfilled == []
 }
+
+// ## Rooms that are small for their pipe or their supply
+
+type SmallRoom = Int where 20 <= it <= 150
+type BriskAirChanges = Int where 6 <= it <= 100
+
+data Cramped {
+  cubic_metres: SmallRoom,
+  air_changes_per_hour: BriskAirChanges,
+  supply_litres_per_minute: layout.Litres,
+  trunk_chill_litres: FewLitres,
+  branch_chills: [FewLitres; 4],
+}
+
+// The worst of these rooms clears the gas from the longest of these pipes in under four hours.
+fn Cramped.plant(self) -> Plant {
+  after_an_hour(layout.Layout {
+    room: layout.RoomRating {
+      cubic_metres: @cubic_metres,
+      air_changes_per_hour: @air_changes_per_hour,
+    },
+    supply_litres_per_minute: @supply_litres_per_minute,
+    trunk_chill_litres: @trunk_chill_litres,
+    branches: List.filled_by(4, i => lone_vessel_branch(i + 1, @branch_chills[i])),
+  })
+}
+
+test "in any cramped room, one reset is enough for low vessels to recover" (cramped: Cramped) {
+  var plant = cramped.plant()
+  drain_in_a_lockout_and_reset(edit plant)
+  deadline = plant.seconds + 5 * hour
+  while low_vessels(plant) > 0 {
+    run_without_lockout(edit plant, 1)
+    expect plant.seconds < deadline
+  }
+}
+
+test "in any cramped room, requested fills take one chill and leave the supply open" (
+  cramped: Cramped,
+) {
+  var plant = cramped.plant()
+  for unit in [u8(1), 2, 3, 4] { set(edit plant, unit, 2, [1]) }
+  run_with_supply_open(edit plant, 5 * hour)
+  for unit in [u8(1), 2, 3, 4] { expect holdings(plant, unit, 2) == [0] }
+  expect chilling_litres(plant) == cramped.trunk_chill_litres + cramped.branch_chills.sum()
+}

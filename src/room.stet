@@ -115,7 +115,7 @@ pub spec fn Room.oxygen_after_second(self, boiled: Int) -> Int {
   @diluted(@oxygen + ((209_000_000 - @oxygen) * percent_per_hour).ceil_div(360_000), boiled)
 }
 
-spec fn Room.diluted(self, oxygen: Int, liquid: Int) -> Int {
+pub spec fn Room.diluted(self, oxygen: Int, liquid: Int) -> Int {
   air = @rating.cubic_metres * 1_000_000_000_000
   if liquid > 0 { oxygen * air / (air + 694 * liquid) } else { oxygen }
 }
