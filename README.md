@@ -49,9 +49,14 @@ print("suspects:", read(255, 200, 3))  # (4, 0, 0)
 The pipe is a trunk with branches, and open valves share the supply equally. An earlier rule here overrides a later one.
 
 1. **Below 19.5% oxygen, the supply is locked out** until it's reset.
-2. **Vessels below their minimum get the whole supply,** however warm their pipe is.
-3. **Below 20.0% oxygen, the supply is cautious** until that's back to 20.4%. Fills go on through cold branches, but no warm one is chilled.
-4. **Otherwise the group is filled to the top,** chilling one branch at a time.
+2. **A pipe is chilled only as fast as the room clears the gas.** That throttles valves, and doesn't change which are open.
+3. **Vessels below their minimum have the supply to themselves,** however warm their pipe is.
+4. **Below 20.0% oxygen, the supply is cautious** until that's back to 20.4%. Fills go on through cold branches, but no warm one is chilled.
+5. **Otherwise the group is filled to the top,** chilling one branch at a time.
+
+Chilling may take the oxygen down to a *floor*, which is 20.0% while the supply is open and no vessel is below its minimum, and otherwise 19.7%. A second's *limit* is the most liquid whose gas, by itself, would leave the oxygen at or above the floor, and each open valve has an equal *part* of that. A valve whose share of the supply would spend more than its part on chilling draws only its part, which may be nothing. So even a vessel below its minimum may wait for air, but a pipe with no warmth left is never throttled. Boil-off and spills can still trip the lockout.
+
+A valve that draws nothing lets its pipe warm, but any flow at all keeps it from warming. That flatters a very small room, where a real pipe would warm faster than such a trickle could chill it.
 
 A vessel is due once it's nine tenths of the way from full to its minimum. It joins the group sooner if that's cheap: one that's 40% of the way to being due joins if it adds no more than 40% of the chilling that it would need alone. A requested fill joins at once if there's a group or it adds no more than 10%, and otherwise waits up to 15 minutes for company.
 
@@ -74,7 +79,7 @@ The server has functions 3, 4, 6 and 16. Registers are numbered from 0, as on th
 | 6 | Boil-off in the last hour of evidence, as a percentage of its rating, or 0 if there hasn't been one |
 | 7 | 1 if its insulation is suspect |
 | 8 | 1 if it's below its minimum |
-| 9 | Fill state: 0 idle, 1 waiting, 2 chilling the pipe, 3 filling |
+| 9 | Fill state: 0 idle, 1 waiting, 2 chilling the pipe or waiting for the air to do so, 3 filling |
 | 10 | How warm its pipe is, from 0 to 100 |
 
 | Holding | Meaning |
@@ -90,7 +95,7 @@ The server has functions 3, 4, 6 and 16. Registers are numbered from 0, as on th
 | 0, 1 | The number of vessels, and of those that are suspect |
 | 2 | Oxygen, in hundredths of a percent |
 | 3 | Supply: 0 open, 1 cautious, 2 locked out |
-| 4, 5 | The number of vessels below their minimum, and of open valves |
+| 4, 5 | The number of vessels below their minimum, and of open valves, even those throttled to nothing |
 | 6-7, 8-9, 10-11 | Simulated seconds, litres delivered, and litres spent on chilling. Each has its high word first, and rolls over at 2^32 |
 | 200-446 | The suspect vessels' addresses, and then zeros |
 

@@ -98,7 +98,9 @@ pub fn Pipe.carry(edit self, branch: Size, liquid: Volume) -> Volume {
   // Every drop either arrives or chills the pipe, and none arrives through a warm one.
   claim liquid == result + old @chill_cost(branch) - @chill_cost(branch)
   claim result == max(liquid - old @chill_cost(branch), 0)
-  claim @is_carrying(branch)
+
+  // Any flow at all keeps the pipe from warming, but sending nothing doesn't.
+  claim if liquid > 0 { @is_carrying(branch) } else { identical(self, old self) }
   claim every other in 0..@branch_count() {
     @chill_cost(other) <= (old self).chill_cost(other)
       and (@is_carrying(other) or not (old self).is_carrying(other))
@@ -117,6 +119,7 @@ pub fn Pipe.carry(edit self, branch: Size, liquid: Volume) -> Volume {
     }
   }
 
+  if liquid == 0 { return 0 }
   past_trunk = @trunk.carry(liquid)
   @branches[branch].carry(past_trunk)
 }

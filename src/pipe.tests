@@ -9,6 +9,15 @@ test "the first liquid chills the trunk, which every branch shares, and then its
   expect not pipe.is_cold(1)
 }
 
+test "the least flow keeps a pipe from warming, and none doesn't" {
+  var pipe = Pipe(layout.standard())
+  for liquid in [20 * litre, 1, 0] {
+    _ = pipe.carry(0, liquid)
+    pipe.tick()
+    expect (pipe.chill_cost(0) == 0) == (liquid > 0)
+  }
+}
+
 test "a pipe warms only while it's idle" {
   var pipe = Pipe(layout.standard())
   _ = pipe.carry(0, 20 * litre)

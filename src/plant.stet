@@ -4,6 +4,7 @@ import ./grouping
 import ./layout { Address, Layout, max_address }
 import ./pipe { Pipe }
 import ./room { Room, RoomCommand }
+import ./units { Volume }
 import ./valves
 import ./vessel { VesselCommand, Vessel }
 
@@ -78,7 +79,8 @@ pub fn Plant.run_for(edit self, seconds: Size) {
   }
 }
 
-// Simulates one second, in which the supply is shared equally among the open valves.
+// Simulates one second, in which the open valves have equal shares of the supply, and equal parts
+// of the chilling that the room's air can take.
 fn Plant.tick(edit self) {
   spec before = old self
 
@@ -173,6 +175,7 @@ fn Plant.tick(edit self) {
     if vessel.demand is :grouped and before.pipe.is_cold(vessel.branch) { is_open[index] }
   }
 
+  part = if open_count > 0 { @chilling_limit() / open_count } else { 0 }
   var boiled = 0
   for index in 0..@vessels.size {
     // Where the liquid has gone so far.
@@ -215,14 +218,15 @@ fn Plant.tick(edit self) {
 
     var inflow = 0
     if is_open[index] {
-      share = @layout.flow() / open_count
-      arriving = @pipe.carry(@vessels[index].branch, share)
+      branch = @vessels[index].branch
+      sent = valves.throttle(@layout.flow() / open_count, part, @pipe.chill_cost(branch))
+      arriving = @pipe.carry(branch, sent)
 
       // A valve shuts the moment that its vessel is full, so the rest is never drawn.
       inflow = min(arriving, @vessels[index].headroom())
       @delivered += inflow
-      @vented += share - arriving
-      boiled += share - arriving
+      @vented += sent - arriving
+      boiled += sent - arriving
     }
 
     boiled += @vessels[index].tick(inflow)
@@ -231,6 +235,10 @@ fn Plant.tick(edit self) {
   @pipe.tick()
   @room.tick(boiled)
   @seconds += 1
+}
+
+fn Plant.chilling_limit(self) -> Volume {
+  @room.chilling_limit(has_low_vessel: @vessels.any(vessel => vessel.is_below_minimum()))
 }
 
 // ## Terms for claims

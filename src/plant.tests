@@ -66,12 +66,47 @@ test "a lockout stops even an urgent fill, which carries on after the reset" {
   expect plant.levels() == [120, 119, 119]
 }
 
-test "in a small room, the gas from chilling the pipe trips the lockout" {
+test "in a small room, a low vessel's pipe is chilled only as fast as the air clears" {
   var plant = with_levels([5, 120, 120], cubic_metres: 50)
-  plant.run_for(hour)
-  expect plant.room.is_locked_out()
-  expect plant.vented / litre == 5
+  plant.run_for(30 * minute)
+  expect plant.room.oxygen / 100_000 == 1_970
   expect plant.delivered == 0
+
+  plant.run_for(30 * minute)
+  expect not plant.room.is_locked_out()
+  expect plant.levels() == [120, 120, 120]
+  expect plant.vented == 24 * litre
+}
+
+test "the part of the limit that a cold branch doesn't need isn't passed to a warm one" {
+  var plant = with_levels([1, 120, 120], cubic_metres: 50)
+  while plant.delivered == 0 { plant.run_for(1) }
+  while not plant.vessels[2].is_below_minimum() { _ = plant.vessels[2].tick(0) }
+  limit = plant.chilling_limit()
+  plant.run_for(1)
+  expect plant.vessels[0].inflow == litre / 10
+  expect plant.vented == 24 * litre + limit / 2
+}
+
+test "a valve is throttled only for the warmth that the valves before it have left" {
+  var plant = with_levels([1, 1, 120], cubic_metres: 1)
+  part = plant.chilling_limit() / 2
+  _ = plant.pipe.carry(0, 24 * litre - 2 * part)
+  plant.run_for(1)
+  expect plant.vessels.map(vessel => vessel.inflow) == [0, litre / 10 - part, 0]
+  expect plant.vented == 2 * part
+}
+
+test "under the floor, a low vessel's pipe warms, and no other vessel gets its liquid" {
+  var plant = with_levels([29, 120, 120])
+  plant.run_for(3 * minute)
+  while not plant.vessels[2].is_below_minimum() { _ = plant.vessels[2].tick(0) }
+  plant.command_room(:set_ventilation(0))
+  plant.command_room(:spill(450 * litre))
+  plant.run_for(45 * minute)
+  expect plant.open_valves() == [false, false, true]
+  expect plant.delivered + plant.vented == 36 * litre
+  expect plant.pipe.chill_cost(1) / litre == 19
 }
 
 test "nothing is filled through a warm pipe until a vessel is due" {
@@ -107,11 +142,11 @@ test "a vessel below its minimum on a warm branch goes ahead of a group on a col
   expect plant.levels() == [35, 56, 20]
 }
 
-test "a group pauses its chilling for the air to clear, and so doesn't trip the lockout" {
+test "a group slows its chilling for the air to clear, and so doesn't trip the lockout" {
   var plant = with_levels([29, 50, 50], cubic_metres: 150)
   plant.run_for(minute)
-  expect plant.room.supply == :cautious
-  expect plant.open_valves() == [false, false, false]
+  expect plant.room.supply == :open and plant.room.oxygen / 100_000 == 2_000
+  expect plant.open_valves() == [true, true, false]
 
   plant.run_for(2 * hour)
   expect not plant.room.is_locked_out()

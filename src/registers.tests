@@ -145,6 +145,8 @@ fn meter(plant: Plant, first: u16) -> Int {
   Int(words[0]) * 65_536 + words[1]
 }
 
+fn delivered_litres(plant: Plant) -> Int { meter(plant, 8) }
+
 fn chilling_litres(plant: Plant) -> Int { meter(plant, 10) }
 
 fn in_room(cubic_metres: layout.CubicMetres) -> layout.Layout {
@@ -240,6 +242,57 @@ test "a routine fill from a fast supply leaves the supply open" {
   run_with_supply_open(edit plant, 30 * minute)
   expect is_fill_finished(plant, 1)
   expect chilling_litres(plant) == 54
+}
+
+fn lone_vessel_in_a_hall() -> layout.Layout {
+  layout.Layout { ..in_room(20_000), branches: [lone_vessel_branch(1, chill_litres: 4)] }
+}
+
+test "under the floor, a low vessel waits for air with its valve open, and needs no reset" {
+  var plant = after_an_hour(lone_vessel_in_a_hall())
+  set(edit plant, 255, 1, [0, 1_900])
+  set(edit plant, 1, 1, [5_000])
+  plant.run_for(8 * hour)
+  expect inputs(plant, 255, 3, 3) == [1, 1, 1]
+  expect inputs(plant, 1, 8, 2) == [1, 2]
+  expect plant.delivered == 0 and plant.vented == 0
+
+  set(edit plant, 255, 1, [100])
+  plant.run_for(5 * minute)
+  expect low_vessels(plant) == 0
+  expect chilling_litres(plant) == 16
+}
+
+test "under the floor, a fill through a pipe with no warmth left goes on at the full rate" {
+  var plant = Plant(lone_vessel_in_a_hall())
+  plant.run_for(5 * day)
+  set(edit plant, 1, 2, [1])
+  while inputs(plant, 1, 9) != [3] { plant.run_for(1) }
+  set(edit plant, 255, 1, [0, 1_900])
+  expect oxygen_reading(plant) == 1_959
+
+  plant.run_for(1)
+  expect plant.vessels[0].inflow == 10 * litre / minute
+  plant.run_for(2 * minute - 1)
+  expect is_fill_finished(plant, 1)
+  expect delivered_litres(plant) == 15 and chilling_litres(plant) == 16
+}
+
+test "a month's fills spend no more on chilling in a small room than in the default one" {
+  set_time_limit(120s)
+  (cubic_metres, litres) = each((400, 1_652), (70, 1_659))
+  var plant = Plant(in_room(cubic_metres))
+  run_with_supply_open(edit plant, 30 * day)
+  expect delivered_litres(plant) == litres and chilling_litres(plant) == 90
+}
+
+test "with the fans off, chilling stops at the floor, and boil-off still trips the lockout" {
+  var plant = after_an_hour(layout.standard())
+  set(edit plant, 255, 1, [0])
+  for unit in [u8(1), 4, 7] { set(edit plant, unit, 2, [1]) }
+  plant.run_for(12 * hour)
+  expect chilling_litres(plant) == 24
+  expect inputs(plant, 255, 3) == [2]
 }
 
 // ## Any session on any plant

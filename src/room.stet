@@ -3,10 +3,11 @@ import server/store
 import ./layout { RoomRating }
 import ./units { hour, litre, Volume }
 
-// Oxygen is counted in parts per billion, so these are 20.9%, 20.4%, 20.0% and 19.5%.
+// Oxygen is counted in parts per billion, so these are 20.9%, 20.4%, 20.0%, 19.7% and 19.5%.
 const fresh_oxygen = 209_000_000
 const all_clear_oxygen = 204_000_000
 const caution_oxygen = 200_000_000
+const lowest_floor = 197_000_000
 const low_oxygen = 195_000_000
 
 // Liquid nitrogen takes this many times its volume as a gas at room temperature.
@@ -54,6 +55,14 @@ pub fn Room.new(rating: RoomRating) -> Room { Room { rating } }
 
 pub fn Room.is_locked_out(self) -> Bool { @supply is :locked_out }
 
+// The most liquid that may be spent on chilling in the coming second: its gas, by itself, would
+// leave the oxygen at or above the floor.
+pub fn Room.chilling_limit(self, has_low_vessel: Bool) -> Volume {
+  floor = if @supply is :open and not has_low_vessel { caution_oxygen } else { lowest_floor }
+  if @oxygen <= floor { return 0 }
+  (@oxygen - floor).mul_div(@air(), floor * expansion, :floor) else never
+}
+
 pub fn Room.apply(edit self, command: RoomCommand) {
   // Only a reset ends a lockout, and it always does once the oxygen is back.
   claim if old @is_locked_out() and command is not :reset { @is_locked_out() }
@@ -89,11 +98,12 @@ pub fn Room.tick(edit self, boiled: Size) {
 fn Room.evaporate_into(self, oxygen: Oxygen, liquid: Size) -> Oxygen {
   claim result == @diluted(oxygen, liquid)
 
-  // These stay in nanolitres, since a vessel can give off less than a millilitre of gas a second.
-  air = @rating.cubic_metres * 1_000 * litre
   gas = liquid * expansion
-  oxygen.mul_div(air, air + gas, :floor) else never
+  oxygen.mul_div(@air(), @air() + gas, :floor) else never
 }
+
+// This stays in nanolitres, since a vessel can give off less than a millilitre of gas a second.
+fn Room.air(self) -> Int { @rating.cubic_metres * 1_000 * litre }
 
 fn Room.set_oxygen(edit self, oxygen: Oxygen) {
   @supply = next_supply(@supply, oxygen)

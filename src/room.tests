@@ -45,6 +45,17 @@ test "a reset in air that has barely recovered leaves the supply cautious" {
   expect room.supply == :open
 }
 
+test "the floor is 20.0% only while the supply is open and no vessel is low" {
+  var room = sample()
+  expect room.chilling_limit(has_low_vessel: false) == 45 * litre
+  expect room.chilling_limit(has_low_vessel: true) == 12_000 * litre / 197
+
+  room.set_oxygen(197_197_000)
+  expect room.chilling_limit(each(true, false)) == litre
+  room.set_oxygen(each(197_000_000, 196_999_999))
+  expect room.chilling_limit(each(true, false)) == 0
+}
+
 test "the thresholds are exact" {
   expect next_supply(:open, 200_000_000) == :open
   expect next_supply(:open, each(199_999_999, 195_000_000)) == :cautious

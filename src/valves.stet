@@ -1,6 +1,8 @@
-// Decides which vessels' valves are open. Grouping only proposes fills, and this has the last word.
+// Decides which vessels' valves are open, and how far. Grouping only proposes fills, and this has
+// the last word.
 import ./pipe { Pipe }
 import ./room { Supply }
+import ./units { Volume }
 import ./vessel { Vessel }
 
 // Returns whether each vessel's valve is open.
@@ -40,6 +42,12 @@ pub fn decide(vessels: [Vessel], pipe: Pipe, supply: Supply) -> List<Bool> {
     vessel => vessel.demand is :grouped
       and (pipe.is_cold(vessel.branch) or chilling == vessel.branch)
   )
+}
+
+// What an open valve sends down the pipe: its `share` of the supply, unless that would spend more
+// than its `part` of the room's limit on chilling.
+pub fn throttle(share: Volume, part: Volume, chill_cost: Size) -> Volume {
+  if min(share, chill_cost) > part { part } else { share }
 }
 
 // A group chills one branch at a time, coldest first. With several at once, it could spend all the
