@@ -138,11 +138,19 @@ The rules about the saved plant's lockout, layout and clock are also checked at 
 
 **Fills**
 
-- Outside a lockout, the vessels that begin a second below their minimum each get an equal share of the supply, less at most what it takes to chill their own pipe, or else are filled to the top. Unless one is, they draw the whole supply between them, to within a nanolitre each. None goes to a vessel that has its minimum.
+- Outside a lockout, the vessels that begin a second below their minimum have their valves open. Each that isn't throttled gets an equal share of the supply, less at most what it takes to chill its own pipe, or else is filled to the top. None goes to a vessel that has its minimum, even while they wait for air.
 - The supply is never open below 20.0% oxygen, and doesn't open again before 20.4%. A cautious supply chills no warm branch, except one with a vessel below its minimum.
-- A vessel in the group that isn't full gets liquid, or a colder pipe, in each second that its branch is cold, unless there's a lockout or a vessel is below its minimum.
+- A vessel in the group that isn't full gets liquid, or a colder pipe, in each second that its branch is cold, unless there's a lockout, a vessel is below its minimum, or its valve is throttled to nothing.
 
 Who joins the group, the order in which it chills its branches, how long a request waits and what grouping saves are only tested.
+
+**The throttle**
+
+- The liquid spent on chilling in a second is never enough, by itself, to take the oxygen below the floor. At or under the floor, none is spent.
+- The limit is no lower than it has to be: one more nanolitre would leave the oxygen below the floor.
+- A valve is throttled only if its share would spend more than its part on chilling, and then all that it draws goes on that. Unless a vessel is filled to the top, a second draws exactly a part for each throttled valve, and a share for each other open one.
+
+That fills finish in a small room and how soon, that a pipe warms while its valve draws nothing, and what a throttled valve's registers read are only tested.
 
 **Liquid and gas**
 

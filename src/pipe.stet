@@ -95,6 +95,8 @@ spec fn Section.has_only_carried_since(self, earlier: Section) -> Bool {
 
 // Sends liquid toward a branch, and returns how much arrives. The rest is vented into the room.
 pub fn Pipe.carry(edit self, branch: Size, liquid: Volume) -> Volume {
+  require branch < @branches.size
+
   // Every drop either arrives or chills the pipe, and none arrives through a warm one.
   claim liquid == result + old @chill_cost(branch) - @chill_cost(branch)
   claim result == max(liquid - old @chill_cost(branch), 0)
@@ -122,6 +124,12 @@ pub fn Pipe.carry(edit self, branch: Size, liquid: Volume) -> Volume {
   if liquid == 0 { return 0 }
   past_trunk = @trunk.carry(liquid)
   @branches[branch].carry(past_trunk)
+}
+
+pub spec fn Pipe.after_carrying(self, branch: Size, liquid: Volume) -> Pipe {
+  var pipe = self
+  if branch < @branches.size { _ = pipe.carry(branch, liquid) }
+  pipe
 }
 
 // Ends a second, in which the sections that carried nothing have warmed.

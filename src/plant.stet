@@ -83,6 +83,7 @@ pub fn Plant.run_for(edit self, seconds: Size) {
 // of the chilling that the room's air can take.
 fn Plant.tick(edit self) {
   spec before = old self
+  spec sharing = before.sharing(before.next_valves(), before.chilling_limit())
 
   claim @vessels.size == before.vessels.size
 
@@ -93,26 +94,39 @@ fn Plant.tick(edit self) {
       and every vessel in @vessels { vessel.inflow == 0 }
   }
 
-  // Otherwise a vessel is served in every second that it begins below its minimum.
+  // Otherwise a vessel is served in every second that it begins below its minimum, unless it's
+  // throttled to nothing.
   claim before.room.is_locked_out() or every index, vessel in before.vessels {
-    if vessel.is_below_minimum() { is_served(@vessels[index], @pipe, before.pipe) }
+    if vessel.is_below_minimum() and not sharing.is_waiting_for_air(index) {
+      is_served(@vessels[index], @pipe, before.pipe)
+    }
   }
 
-  // Each of those gets an equal share of the supply, less at most what chills its own pipe, unless
-  // that would overfill it.
+  // Each of those that isn't throttled gets an equal share of the supply, less at most what chills
+  // its own pipe, unless that would overfill it.
   claim before.room.is_locked_out() or every index, vessel in before.vessels {
-    if vessel.is_below_minimum() {
+    if vessel.is_below_minimum() and not sharing.is_throttled(index) {
       has_had_share(@vessels[index].inflow, before.urgent_share(), vessel, before.pipe)
     }
   }
 
-  // Between them they draw the whole supply, unless one is filled to the top.
-  claim before.room.is_locked_out()
-    or before.low_count() == 0
-    or @drawn_since(before) == before.low_count() * before.urgent_share()
+  // Just their valves are open, so they split the supply and the limit with no other vessel.
+  spec is_urgent = not before.room.is_locked_out() and before.low_count() > 0
+  claim if is_urgent {
+    sharing.is_open == before.vessels.map(vessel => vessel.is_below_minimum())
+  }
+
+  // Each throttled valve draws its part, and each other open one its share, unless a vessel is
+  // filled to the top. So with none throttled, they draw the whole supply.
+  claim @drawn_since(before) == sharing.offered_before(before.vessels.size)
     or any index, vessel in before.vessels {
-      vessel.is_below_minimum() and @vessels[index].inflow == vessel.headroom()
+      sharing.is_open[index] and @vessels[index].inflow == vessel.headroom()
     }
+
+  // All that a throttled valve draws goes on chilling.
+  claim every index, vessel in @vessels {
+    if sharing.is_throttled(index) { vessel.inflow == 0 }
+  }
 
   // Meanwhile, not a drop goes to a vessel that has its minimum.
   claim if before.vessels.any(vessel => vessel.is_below_minimum()) {
@@ -121,13 +135,15 @@ fn Plant.tick(edit self) {
     }
   }
 
-  // With no lockout and no vessel below its minimum, the group is served on each cold branch.
+  // With no lockout and no vessel below its minimum, the group is served on each cold branch,
+  // except through a valve that's throttled to nothing.
   claim before.room.is_locked_out()
     or before.low_count() > 0
     or every index, vessel in before.vessels {
       if vessel.demand is :grouped
           and vessel.headroom() > 0
-          and before.pipe.is_cold(vessel.branch) {
+          and before.pipe.is_cold(vessel.branch)
+          and not sharing.is_waiting_for_air(index) {
         is_served(@vessels[index], @pipe, before.pipe)
       }
     }
@@ -165,7 +181,7 @@ fn Plant.tick(edit self) {
   grouping.extend_group(edit @vessels, @pipe)
   is_open = @open_valves()
   open_count = is_open.count(each => each)
-  spec is_urgent = not before.room.is_locked_out() and before.low_count() > 0
+  prove is_open == sharing.is_open
   prove if is_urgent {
     is_open == before.vessels.map(vessel => vessel.is_below_minimum())
   }
@@ -176,6 +192,11 @@ fn Plant.tick(edit self) {
   }
 
   part = if open_count > 0 { @chilling_limit() / open_count } else { 0 }
+  prove @chilling_limit() == before.chilling_limit()
+  prove if open_count > 0 {
+    part == sharing.part and @layout.flow() / open_count == sharing.share
+  }
+
   var boiled = 0
   for index in 0..@vessels.size {
     // Where the liquid has gone so far.
@@ -184,12 +205,20 @@ fn Plant.tick(edit self) {
     invariant @vented == before.vented + @pipe.chilling_since(before.pipe)
     invariant boiled == @boiled_since(before)
 
-    // Each open valve has drawn its share, unless its vessel filled up.
-    spec offered = is_open[..index].count(each => each) * (@layout.flow() / max(open_count, 1))
+    // Each open valve has drawn its share or its part, unless its vessel filled up.
+    spec turns = is_open[..index].count(each => each)
+    spec offered = sharing.offered_before(index)
 
-    invariant 0 <= @drawn_since(before) <= offered
+    invariant identical(@pipe, sharing.pipe_at(index))
+    invariant 0 <= @vented - before.vented <= turns * part
+    invariant 0 <= @drawn_since(before) <= offered <= turns * sharing.share
     invariant @drawn_since(before) == offered or any done in 0..index {
       is_open[done] and @vessels[done].inflow == before.vessels[done].headroom()
+    }
+
+    // Nothing has got past a valve that's shut or throttled.
+    invariant every done in 0..index {
+      if not is_open[done] or sharing.is_throttled(done) { @vessels[done].inflow == 0 }
     }
 
     // The vessels with open valves have been served, by a pipe that has got no warmer.
@@ -198,13 +227,13 @@ fn Plant.tick(edit self) {
     }
 
     invariant every done, vessel in before.vessels[..index] {
-      if is_open[done] and vessel.headroom() > 0 {
+      if is_open[done] and vessel.headroom() > 0 and not sharing.is_waiting_for_air(done) {
         @pipe.is_carrying(@vessels[done].branch) and is_served(@vessels[done], @pipe, before.pipe)
       }
     }
 
     invariant every done, vessel in before.vessels[..index] {
-      if is_open[done] and vessel.is_below_minimum() {
+      if is_open[done] and vessel.is_below_minimum() and not sharing.is_throttled(done) {
         has_had_share(@vessels[done].inflow, before.urgent_share(), vessel, before.pipe)
       }
     }
@@ -232,12 +261,16 @@ fn Plant.tick(edit self) {
     boiled += @vessels[index].tick(inflow)
   }
 
+  prove 0 <= @vented - before.vented <= before.chilling_limit()
+  prove if @drawn_since(before) > 0 { open_count > 0 }
   @pipe.tick()
   @room.tick(boiled)
   @seconds += 1
 }
 
 fn Plant.chilling_limit(self) -> Volume {
+  claim result == @room.chilling_limit(has_low_vessel: @low_count() > 0)
+
   @room.chilling_limit(has_low_vessel: @vessels.any(vessel => vessel.is_below_minimum()))
 }
 
@@ -259,9 +292,7 @@ spec fn is_served(vessel: Vessel, pipe: Pipe, pipe_before: Pipe) -> Bool {
 
 pub spec fn Plant.low_count(self) -> Int { @vessels.count(vessel => vessel.is_below_minimum()) }
 
-spec fn Plant.oxygen_floor(self) -> Int {
-  if @room.supply is :open and @low_count() == 0 { 200_000_000 } else { 197_000_000 }
-}
+spec fn Plant.oxygen_floor(self) -> Int { @room.floor(has_low_vessel: @low_count() > 0) }
 
 // A second's supply, split among the vessels that are below their minimum.
 spec fn Plant.urgent_share(self) -> Int { @layout.flow() / max(@low_count(), 1) }
@@ -287,4 +318,48 @@ spec fn Plant.stored(self) -> Int { @vessels.sum(vessel => vessel.level) }
 // Whatever was in a vessel or has been drawn since, and isn't in a vessel now.
 spec fn Plant.boiled_since(self, earlier: Plant) -> Int {
   earlier.stored() + @drawn_since(earlier) - @stored()
+}
+
+// The valves that will be open in the coming second, once the group has taken in any newcomers.
+fn Plant.next_valves(self) -> List<Bool> {
+  var vessels = copy @vessels
+  grouping.extend_group(edit vessels, @pipe)
+  valves.decide(vessels, @pipe, @room.supply)
+}
+
+// How a second's supply and its limit on chilling are divided among the open valves.
+spec data Sharing { plant: Plant, is_open: List<Bool>, share: Volume, part: Volume }
+
+spec fn Plant.sharing(self, is_open: [Bool], limit: Volume) -> Sharing {
+  open_count = max(is_open.count(each => each), 1)
+  Sharing { plant: self, is_open, share: @layout.flow() / open_count, part: limit / open_count }
+}
+
+// The valve is open, and its share would spend more than its part on chilling this pipe.
+spec fn Sharing.would_overspend(self, index: Int, pipe: Pipe) -> Bool {
+  vessel = @plant.vessels.get(index) else return false
+  @is_open.get(index) == true
+    and vessel.branch < pipe.branch_count()
+    and @share > @part
+    and pipe.chill_cost(vessel.branch) > @part
+}
+
+spec fn Sharing.offer(self, index: Int, pipe: Pipe) -> Volume {
+  if @is_open.get(index) != true { return 0 }
+  if @would_overspend(index, pipe) { @part } else { @share }
+}
+
+// The pipe as the valves before this one have left it.
+spec fn Sharing.pipe_at(self, index: Int) -> Pipe {
+  previous = @plant.vessels.get(index - 1) else return @plant.pipe
+  pipe = @pipe_at(index - 1)
+  pipe.after_carrying(previous.branch, @offer(index - 1, pipe))
+}
+
+spec fn Sharing.is_throttled(self, index: Int) -> Bool { @would_overspend(index, @pipe_at(index)) }
+
+spec fn Sharing.is_waiting_for_air(self, index: Int) -> Bool { @is_throttled(index) and @part == 0 }
+
+spec fn Sharing.offered_before(self, end: Int) -> Int {
+  range_list(0, end).sum(index => @offer(index, @pipe_at(index)))
 }

@@ -58,6 +58,12 @@ pub fn Room.is_locked_out(self) -> Bool { @supply is :locked_out }
 // The most liquid that may be spent on chilling in the coming second: its gas, by itself, would
 // leave the oxygen at or above the floor.
 pub fn Room.chilling_limit(self, has_low_vessel: Bool) -> Volume {
+  spec least = @floor(has_low_vessel)
+
+  claim if @oxygen <= least { result == 0 }
+  claim every liquid in 1..=result { @diluted(@oxygen, liquid) >= least }
+  claim @diluted(@oxygen, result + 1) < least
+
   floor = if @supply is :open and not has_low_vessel { caution_oxygen } else { lowest_floor }
   if @oxygen <= floor { return 0 }
   (@oxygen - floor).mul_div(@air(), floor * expansion, :floor) else never
@@ -123,6 +129,10 @@ fn next_supply(supply: Supply, oxygen: Oxygen) -> Supply {
 pub spec fn Room.oxygen_after_second(self, boiled: Int) -> Int {
   percent_per_hour = @rating.air_changes_per_hour * @ventilation
   @diluted(@oxygen + ((209_000_000 - @oxygen) * percent_per_hour).ceil_div(360_000), boiled)
+}
+
+pub spec fn Room.floor(self, has_low_vessel: Bool) -> Int {
+  if @supply is :open and not has_low_vessel { 200_000_000 } else { 197_000_000 }
 }
 
 pub spec fn Room.diluted(self, oxygen: Int, liquid: Int) -> Int {
