@@ -31,4 +31,5 @@ None.
 - Hours of evidence follow one another without overlapping, and each one's average is rounded down to a whole percent. So a leak that begins partway through one can take four hours to be singled out, and a repair two to clear it.
 - A branch counts as cold while it and the trunk each need at most a tenth of their own full chill. An idle pipe is 63% warm again after 45 minutes.
 - Gas rounds the oxygen down to a whole part per billion each second. So with the fans off, a trace of boil-off in a large room lowers it faster than it really would, by up to 0.009 percentage points a day.
+- A vessel that regains its minimum waits while any other is low. Its branch warms meanwhile, and is chilled again if it falls back.
 - At or under the floor, any warmth at all stops a fill, even on a branch that counts as cold. If boil-off holds the oxygen there, a vessel below its minimum can run dry without a lockout.

@@ -138,7 +138,7 @@ The rules about the saved plant's lockout, layout and clock are also checked at 
 
 **Fills**
 
-- Outside a lockout, the vessels that begin a second below their minimum have their valves open. Each that isn't throttled gets an equal share of the supply, less at most what it takes to chill its own pipe, or else is filled to the top. None goes to a vessel that has its minimum, even while they wait for air.
+- Outside a lockout, the vessels that begin a second below their minimum have their valves open. Each that isn't throttled gets an equal share of the supply, less at most what it takes to chill its own pipe, or else is filled to the top. No liquid goes to a vessel that has its minimum, even while the low ones wait for air.
 - The supply is never open below 20.0% oxygen, and doesn't open again before 20.4%. A cautious supply chills no warm branch, except one with a vessel below its minimum.
 - A vessel in the group that isn't full gets liquid, or a colder pipe, in each second that its branch is cold, unless there's a lockout, a vessel is below its minimum, or its valve is throttled to nothing.
 

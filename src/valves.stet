@@ -50,8 +50,8 @@ pub fn throttle(share: Volume, part: Volume, chill_cost: Size) -> Volume {
   if min(share, chill_cost) > part { part } else { share }
 }
 
-// A group chills one branch at a time, coldest first. With several at once, it could spend all the
-// oxygen that the room can spare before any liquid got through.
+// A group chills one branch at a time, coldest first. With several at once, they would split what
+// the room's air can take, and the first liquid would be slower to get through.
 fn branch_to_chill(vessels: [Vessel], pipe: Pipe) -> Size? {
   var coldest: Size? = none
   for vessel in vessels {
