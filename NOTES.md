@@ -11,13 +11,16 @@ None.
 5. No vessel is overfilled, and every litre that's drawn either reaches a vessel or chills the pipe.
 6. All the gas from chilling, boil-off and spills reaches the room's air, however little there is.
 7. The liquid spent on chilling in a second is never enough, by itself, to take the oxygen below the floor. At or under the floor, none is spent.
+8. A raised alarm stays unacknowledged until a client acknowledges that very alarm.
+9. Every raising, clearing and acknowledging is logged exactly once, with no gap in the numbers.
+10. Alarms, acknowledgements and limits never move a valve or end a lockout.
 
 ## Other rules
 - The protocol is Modbus TCP, and anyone who can connect may reset a lockout.
 - A lockout overrides a vessel below its minimum, even if it runs dry.
 - Vessels below their minimum chill their branches all at once, under the throttle.
 - A group in a small room is throttled, and doesn't give up. No layout is refused for the size of its room or the speed of its supply.
-- An open lid or a dry vessel is no reason to suspect insulation, and neither has a warning.
+- An open lid or a dry vessel is no reason to suspect insulation. Each has an alarm of its own.
 - Within a second, valves draw in the layout's order. Whether one is throttled depends on the warmth that those before it have left in its pipe.
 - A new plant has full vessels, a warm pipe and fresh air.
 - Simulated time stands still while the server is down or can't save. Reads then show the last saved plant, so a monitor should watch the controller's clock. It can restart on a full disk, but exits with 1 if it starts on one that can't sync.
@@ -32,4 +35,8 @@ None.
 - A branch counts as cold while it and the trunk each need at most a tenth of their own full chill. An idle pipe is 63% warm again after 45 minutes.
 - Gas rounds the oxygen down to a whole part per billion each second. So with the fans off, a trace of boil-off in a large room lowers it faster than it really would, by up to 0.009 percentage points a day.
 - A vessel that regains its minimum waits while any other is low. Its branch warms meanwhile, and is chilled again if it falls back.
-- At or under the floor, any warmth at all stops a fill, even on a branch that counts as cold. If boil-off holds the oxygen there, a vessel below its minimum can run dry without a lockout.
+- At or under the floor, any warmth at all stops a fill, even on a branch that counts as cold. If boil-off holds the oxygen there, a vessel below its minimum can run dry without a lockout, though it raises its alarms.
+- A write's registers take effect in order. So an acknowledgement in the same write as a spill is logged with the oxygen after the spill, and no write can acknowledge an alarm that its own judging raises.
+- Starting the server judges nothing. A new plant, or one saved before there were alarms, is first judged after its next second or write, and a lid or a fill is timed from then.
+- An alarm that clears and is raised again before it's acknowledged logs each raising, and one acknowledgement covers them all.
+- The log drops its oldest event even if no monitor has read it, or its alarm is unacknowledged. An event's slot goes by its whole number, even once the number's registers have rolled over.
