@@ -1,6 +1,7 @@
-// What is saved on disk, which is the whole plant, and the rules that every change to it keeps.
+// What is saved on disk, which is the plant and its alarms, and the rules that every change keeps.
 import server/saved_state
 import server/store
+import ./alarms { Alarms }
 import ./layout { Layout }
 import ./modbus { Write }
 import ./plant { Plant }
@@ -8,6 +9,7 @@ import ./registers
 
 pub type State {
   pub readonly plant: Plant = Plant(layout.standard()),
+  pub readonly alarms: Alarms = Alarms(),
   pub readonly is_installed: Bool = false,  // Until then, the plant is only a placeholder.
   resets: Int = 0,  // The rules can't see a request, so this tells them that one was a reset.
 }
@@ -57,7 +59,10 @@ pub fn State.run_for(edit self, seconds: Size) {
 
   claim @resets == old @resets
 
-  @plant.run_for(seconds)
+  for _ in 0..seconds {
+    @plant.run_for(1)
+    @alarms.judge(@plant)
+  }
 }
 
 // If this fails, so must the change, since the registers before the bad one have been written.
@@ -68,4 +73,5 @@ pub fn State.write(edit self, unit: u8, request: Write) {
 
   registers.write(edit @plant, unit, request)
   if registers.is_reset(unit, request) { @resets += 1 }
+  @alarms.judge(@plant)
 }

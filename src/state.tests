@@ -58,3 +58,15 @@ test "a plant can't be turned back into a placeholder for the next start to repl
   expect is_allowed(State {}, installed())
   expect not is_allowed(locked_out(), State { ..locked_out(), is_installed: false })
 }
+
+test "a write is judged at once, and a long run is judged at each of its seconds" {
+  var state = installed()
+  state.write(8, Write { first: 0, values: [1] })
+  state.run_for(700)
+  state.write(8, Write { first: 0, values: [0] })
+  state.run_for(hour)
+  state.write(255, Write { first: 2, values: [100] })
+  log = state.alarms.log
+  expect List.filled_by(log.latest_number, i => log.get(i + 1)?.seconds)
+    == [600, 1_000, 4_300, 4_300]
+}

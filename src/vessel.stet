@@ -78,6 +78,13 @@ pub fn Vessel.headroom(self) -> Volume {
   @rating.capacity() - @level
 }
 
+// The lid is closed, and has been for long enough that its heat is gone.
+pub fn Vessel.is_settled(self) -> Bool {
+  claim if result { not @is_lid_open }
+
+  @settling == 0
+}
+
 pub fn Vessel.join_group(edit self) { @demand = :grouped }
 
 pub spec fn Vessel.differs_only_in_demand(self, other: Vessel) -> Bool {
@@ -141,7 +148,7 @@ pub fn Vessel.tick(edit self, inflow: Volume) -> Volume {
   is_dry = @level == 0
   if not is_dry { @latest_loss = loss }
   percent = (loss * 100).ceil_div(@rating.boil_off())
-  if @settling == 0 and (not is_dry or percent > insulation.limit_percent) {
+  if @is_settled() and (not is_dry or percent > insulation.limit_percent) {
     @evidence = @evidence.with_second(percent)
   }
 
