@@ -1,8 +1,11 @@
 // The register map: what each Modbus register means. README.md has it as tables.
+import ./alarms { Alarms, Device, Limit, Limits }
+import ./event_log { Change, EventLog }
 import ./layout
 import ./modbus { Bank, Exception, Read, Write }
+import ./panel { Alarm, Panel }
 import ./plant { Plant }
-import ./room { Room, RoomCommand, Supply, Ventilation }
+import ./room { Oxygen, Room, RoomCommand, Supply, Ventilation }
 import ./units { hour, litre, Volume }
 import ./vessel { VesselCommand, HeatLeak, Vessel }
 
@@ -10,15 +13,19 @@ import ./vessel { VesselCommand, HeatLeak, Vessel }
 const controller_unit = 255
 
 const first_suspect_register = 200
+const first_attention_register = 500
+const first_log_register = 1_000
+const registers_per_event = 8
 
-type Device = controller | vessel(index: Size)
+// Each unit's holding registers from here on belong to its alarms.
+const acknowledge_register = 3
 
 fn find_device(plant: Plant, unit: u8) -> Device {
   if unit == controller_unit { return :controller }
   :vessel(plant.find_vessel(unit) else fail Exception.no_such_unit)
 }
 
-pub fn read(plant: Plant, unit: u8, request: Read) -> List<u16> {
+pub fn read(plant: Plant, alarms: Alarms, unit: u8, request: Read) -> List<u16> {
   claim succeeds == has_registers(plant, unit, request.bank, request.first, request.count)
   claim if succeeds { result.size == request.count }
 
@@ -45,10 +52,10 @@ pub fn read(plant: Plant, unit: u8, request: Read) -> List<u16> {
 
     register = request.first + offset
     value = match (device, request.bank) {
-      (:vessel(index), :input) => vessel_input(plant, index, register)
+      (:vessel(index), :input) => vessel_input(plant, alarms, index, register)
       (:vessel(index), :holding) => vessel_holding(plant.vessels[index], register)
-      (:controller, :input) => controller_input(plant, register)
-      (:controller, :holding) => room_holding(plant.room, register)
+      (:controller, :input) => controller_input(plant, alarms, register)
+      (:controller, :holding) => controller_holding(plant.room, alarms.limits, register)
     }
 
     values.push(u16(value else fail Exception.illegal_address))
@@ -57,8 +64,8 @@ pub fn read(plant: Plant, unit: u8, request: Read) -> List<u16> {
   values
 }
 
-// If this fails, discard the plant, since the registers before the bad one have been written.
-pub fn write(edit plant: Plant, unit: u8, request: Write) {
+// If this fails, discard both, since the registers before the bad one have been written.
+pub fn write(edit plant: Plant, edit alarms: Alarms, unit: u8, request: Write) {
   // The only request that ends a lockout is a 1 written to the controller's reset register.
   claim if old plant.room.is_locked_out() and not plant.room.is_locked_out() {
     unit == 255 and request.first == 0 and request.values.first() == 1
@@ -89,6 +96,11 @@ pub fn write(edit plant: Plant, unit: u8, request: Write) {
   device = find_device(plant, unit)
   for offset, value in request.values {
     register = request.first + offset
+    if register >= acknowledge_register {
+      write_to_alarms(edit alarms, plant, device, register, value)
+      continue
+    }
+
     match device {
       :vessel(index) => plant.command_vessel(index, vessel_command(register, value))
       :controller => {
@@ -107,11 +119,11 @@ pub fn is_reset(unit: u8, request: Write) -> Bool {
   unit == controller_unit and request is Write { first: 0, values: [1, ..] }
 }
 
-fn controller_input(plant: Plant, register: Int) -> Int? {
+fn controller_input(plant: Plant, alarms: Alarms, register: Int) -> Int? {
   match register {
     0 => plant.vessels.size
     1 => plant.suspects().size
-    2 => plant.room.oxygen / 100_000  // in hundredths of a percent
+    2 => hundredths_of_percent(plant.room.oxygen)
     3 => supply_code(plant.room.supply)
     4 => plant.vessels.count(vessel => vessel.is_below_minimum())
     5 => plant.open_valves().count(is_open => is_open)
@@ -121,6 +133,15 @@ fn controller_input(plant: Plant, register: Int) -> Int? {
     9 => low_word(plant.delivered / litre)
     10 => high_word(plant.vented / litre)
     11 => low_word(plant.vented / litre)
+    12 => active_bits(alarms.panel(:controller))
+    13 => unacknowledged_bits(alarms.panel(:controller))
+    14 => count_alarms(plant, alarms, alarm => alarm.is_active())
+    15 => count_alarms(plant, alarms, alarm => alarm.is_unacknowledged)
+    16 => high_word(alarms.log.latest_number)
+    17 => low_word(alarms.log.latest_number)
+    _ if register >= first_log_register => log_word(alarms.log, register - first_log_register)
+    _ if register >= first_attention_register =>
+      attention_at(plant, alarms, register - first_attention_register)
     else => suspect_at(plant, register - first_suspect_register)
   }
 }
@@ -138,10 +159,13 @@ table supply_code(supply: Supply) -> Int {
   :locked_out => 2
 }
 
-fn room_holding(room: Room, register: Int) -> Int? {
+fn controller_holding(room: Room, limits: Limits, register: Int) -> Int? {
   match register {
-    0 | 2 => 0  // These are actions, so writing back what was read does nothing.
+    0 | 2 | 3 => 0  // These are actions, so writing back what was read does nothing.
     1 => room.ventilation
+    4 => limits.lid_minutes
+    5 => limits.fill_minutes
+    6 => limits.reserve_hours
     else => none
   }
 }
@@ -157,7 +181,7 @@ fn room_command(register: Int, value: u16) -> RoomCommand? {
 
 // ## A vessel
 
-fn vessel_input(plant: Plant, index: Size, register: Int) -> Int? {
+fn vessel_input(plant: Plant, alarms: Alarms, index: Size, register: Int) -> Int? {
   vessel = plant.vessels[index]
   match register {
     0 => decilitres(vessel.level)
@@ -171,6 +195,8 @@ fn vessel_input(plant: Plant, index: Size, register: Int) -> Int? {
     8 => flag(vessel.is_below_minimum())
     9 => fill_state(plant, index).code
     10 => 100 * plant.pipe.chill_cost(vessel.branch) / plant.pipe.full_chill_cost(vessel.branch)
+    11 => active_bits(alarms.panel(:vessel(index)))
+    12 => unacknowledged_bits(alarms.panel(:vessel(index)))
     else => none
   }
 }
@@ -196,6 +222,7 @@ fn vessel_holding(vessel: Vessel, register: Int) -> Int? {
     0 => flag(vessel.is_lid_open)
     1 => vessel.heat_leak
     2 => flag(vessel.demand is not :idle)
+    3 => 0
     else => none
   }
 }
@@ -209,6 +236,80 @@ fn vessel_command(register: Int, value: u16) -> VesselCommand {
   }
 }
 
+// ## Alarms and their log
+
+fn write_to_alarms(edit alarms: Alarms, plant: Plant, device: Device, register: Int, value: u16) {
+  match (device, register) {
+    (_, 3) => {
+      all_bits = if device is :controller { 0b11 } else { 0b11_1111 }
+      if value > all_bits { fail Exception.illegal_value }
+      alarms.acknowledge(plant, device, value)
+    }
+    (:controller, 4) => alarms.limits.lid_minutes = parse_limit(value)
+    (:controller, 5) => alarms.limits.fill_minutes = parse_limit(value)
+    (:controller, 6) => alarms.limits.reserve_hours = parse_limit(value)
+    else => fail Exception.illegal_address
+  }
+}
+
+fn active_bits(panel: Panel) -> Int { pack_bits(panel.alarms.map(alarm => alarm.is_active())) }
+
+fn unacknowledged_bits(panel: Panel) -> Int {
+  pack_bits(panel.alarms.map(alarm => alarm.is_unacknowledged))
+}
+
+// Each unit's id and its alarms, in the layout's order and then the controller.
+fn panels(plant: Plant, alarms: Alarms) -> List<(Int, Panel)> {
+  var units = List<(Int, Panel)>()
+  for index, vessel in plant.vessels {
+    units.push((vessel.rating.address, alarms.panel(:vessel(index))))
+  }
+
+  units.push((controller_unit, alarms.panel(:controller)))
+  units
+}
+
+fn count_alarms(plant: Plant, alarms: Alarms, counts: fn(Alarm) -> Bool) -> Int {
+  panels(plant, alarms).sum(((_, panel)) => panel.alarms.count(counts))
+}
+
+// The list has room for every address and the controller, and is padded with zeros.
+fn attention_at(plant: Plant, alarms: Alarms, position: Size) -> Int? {
+  if position > layout.max_address { return none }
+  listed = panels(plant, alarms).filter(((_, panel)) => panel.needs_attention())
+  if position < listed.size { listed[position].0 } else { 0 }
+}
+
+fn log_word(log: EventLog, offset: Size) -> Int? {
+  slot = offset / registers_per_event
+  if slot >= event_log.capacity { return none }
+
+  // The slot shows the latest event whose number belongs there.
+  number = log.latest_number - (log.latest_number - 1 - slot).floor_mod(event_log.capacity)
+  event = log.get(number) else return 0
+  (unit, reading) = match event.source {
+    :vessel(address, level) => (Int(address), decilitres(level))
+    :controller(oxygen) => (controller_unit, hundredths_of_percent(oxygen))
+  }
+
+  match offset % registers_per_event {
+    0 => high_word(number)
+    1 => low_word(number)
+    2 => high_word(event.seconds)
+    3 => low_word(event.seconds)
+    4 => unit
+    5 => event.bit
+    6 => change_code(event.change)
+    else => reading
+  }
+}
+
+table change_code(change: Change) -> Int {
+  :raised       => 1
+  :cleared      => 2
+  :acknowledged => 3
+}
+
 // ## Values
 
 fn flag(is_set: Bool) -> Int {
@@ -220,12 +321,23 @@ fn parse_flag(value: u16) -> Bool {
   value == 1
 }
 
+// The first flag is bit 0.
+fn pack_bits(flags: [Bool]) -> Int {
+  var bits = 0
+  for is_set in reverse flags { bits = 2 * bits + flag(is_set) }
+  bits
+}
+
+fn parse_limit(value: u16) -> Limit { Limit.of(value) else fail Exception.illegal_value }
+
 // A counter takes two registers, and rolls over as a meter does.
 fn high_word(counter: i128) -> Int { u16.wrap(counter >> 16) }
 
 fn low_word(counter: i128) -> Int { u16.wrap(counter) }
 
 fn decilitres(volume: Volume) -> Int { volume * 10 / litre }
+
+fn hundredths_of_percent(oxygen: Oxygen) -> Int { oxygen / 100_000 }
 
 // A register's highest value stands for that long or longer.
 fn tenths_of_hours(seconds: Int) -> Int { min(seconds / (hour / 10), 0xFFFF) }
@@ -235,8 +347,15 @@ fn tenths_of_hours(seconds: Int) -> Int { min(seconds / (hour / 10), 0xFFFF) }
 spec fn has_registers(plant: Plant, unit: Int, bank: Bank, first: Int, count: Int) -> Bool {
   last = first + count - 1
   if unit != 255 and not plant.vessels.any(vessel => vessel.rating.address == unit) { return false }
-  if bank is :holding { return last <= 2 }
-  if unit == 255 { last <= 11 or (first >= 200 and last <= 446) } else { last <= 10 }
+  if bank is :holding {
+    return last <= if unit == 255 { 6 } else { 3 }
+  }
+
+  if unit != 255 { return last <= 12 }
+  last <= 17
+    or (first >= 200 and last <= 446)
+    or (first >= 500 and last <= 747)
+    or (first >= 1_000 and last <= 8_999)
 }
 
 // Whether an input register has the right value, if it's one that a monitor raises an alarm on.
@@ -274,6 +393,6 @@ spec fn is_true_of_vessel(vessel: Vessel, register: Int, value: Int) -> Bool {
 // The address that a monitor would take this input register to be singling out.
 spec fn accused_by(unit: Int, register: Int, value: Int) -> Int? {
   if value == 0 { return none }
-  if unit == 255 and register >= 200 { return value }
+  if unit == 255 and 200 <= register <= 446 { return value }
   if unit != 255 and register == 7 { unit } else { none }
 }

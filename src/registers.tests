@@ -1,17 +1,19 @@
+// These tests are of the plant alone. Those of the alarms' registers are in alarms.tests.
 import ./units { day, hour, minute }
 
 fn standard_plant() -> Plant { Plant(layout.standard()) }
 
 fn inputs(plant: Plant, unit: u8, first: u16, count: modbus.ReadCount = 1) -> List<u16> {
-  read(plant, unit, Read { bank: :input, first, count })
+  read(plant, Alarms(), unit, Read { bank: :input, first, count })
 }
 
 fn holdings(plant: Plant, unit: u8, first: u16, count: modbus.ReadCount = 1) -> List<u16> {
-  read(plant, unit, Read { bank: :holding, first, count })
+  read(plant, Alarms(), unit, Read { bank: :holding, first, count })
 }
 
 fn set(edit plant: Plant, unit: u8, first: u16, values: List<u16>) {
-  write(edit plant, unit, Write { first, values })
+  var alarms = Alarms()
+  write(edit plant, edit alarms, unit, Write { first, values })
 }
 
 test "a write reaches just the vessel that it addresses" {

@@ -45,6 +45,8 @@ pub State is saved_state.Stored {
 
 pub const database = saved_state.Database<State>.new()
 
+pub fn State.new() -> State { State {} }
+
 // Builds the plant on the first start. A saved one is never replaced, as that would end a lockout.
 pub fn State.install(edit self, chosen: Layout) {
   claim @is_installed and @resets == old @resets
@@ -71,7 +73,7 @@ pub fn State.write(edit self, unit: u8, request: Write) {
 
   claim @resets == old @resets or registers.is_reset(unit, request)
 
-  registers.write(edit @plant, unit, request)
+  registers.write(edit @plant, edit @alarms, unit, request)
   if registers.is_reset(unit, request) { @resets += 1 }
   @alarms.judge(@plant)
 }

@@ -46,11 +46,14 @@ pub fn send_goodbye(_socket: net.Conn, _reason: listener.EndReason) {}
 fn respond(edit connection: listener.Connection, unit: u8, request: [u8]) -> List<u8> {
   // A read's reply holds the values of the registers that it asked for.
   claim if succeeds and modbus.parse_request(request) returns :read(asked) {
-    last registers.read(_, unit, asked) returned values and modbus.holds_values(result, values)
+    last registers.read(_, _, unit, asked) returned values and modbus.holds_values(result, values)
   }
 
   match modbus.parse_request(request) {
-    :read(read) => modbus.read_reply(request, registers.read(database.state().plant, unit, read))
+    :read(read) => {
+      saved = database.state()
+      modbus.read_reply(request, registers.read(saved.plant, saved.alarms, unit, read))
+    }
     :write(write) => {
       connection.flush()  // Earlier replies may be held back, and mustn't wait for the disk.
       save_write(unit, write)

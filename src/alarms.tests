@@ -1,0 +1,184 @@
+import ./layout { Branch, Layout, RoomRating, VesselRating }
+import ./monitor { Monitor }
+import ./units { day }
+
+fn after_an_hour(chosen: Layout = layout.standard()) -> Monitor {
+  var monitor = Monitor(chosen)
+  monitor.run_until(3_600)
+  monitor
+}
+
+test "a lid's alarm clears by itself, and is listed until it's acknowledged" {
+  var monitor = after_an_hour()
+  monitor.set(8, 0, [1])
+  monitor.run_until(3_900)
+  monitor.set(8, 0, [1])
+  monitor.run_until(4_199)
+  expect monitor.inputs(8, 11, 2) == [0, 0]
+  monitor.run_until(4_200)
+  expect monitor.inputs(8, 11, 2) == [4, 4]
+  monitor.run_until(4_500)
+  monitor.set(8, 0, [0])
+  monitor.run_until(4_799)
+  expect monitor.inputs(8, 11, 2) == [4, 4]
+  monitor.run_until(4_800)
+  expect monitor.inputs(8, 11, 2) == [0, 4]
+
+  monitor.run_until(7_200)
+  expect monitor.inputs(255, 14, 2) == [0, 1]
+  expect monitor.inputs(255, 500, 3) == [8, 0, 0]
+  for _ in 0..2 { monitor.set(8, 3, [63]) }
+  expect monitor.inputs(255, 500, 3) == [0, 0, 0]
+  expect monitor.log()
+    == [(1, 4_200, 8, 2, 1, 694), (2, 4_800, 8, 2, 2, 692), (3, 7_200, 8, 2, 3, 690)]
+  expect monitor.inputs(255, 1_000, 8) == [0, 1, 0, 4_200, 8, 2, 1, 694]
+}
+
+test "a spill's alarms are raised after its whole write, and acknowledging ends no lockout" {
+  var monitor = after_an_hour()
+  monitor.set(255, 2, [100, 3])
+  expect monitor.inputs(255, 12, 2) == [3, 3]
+  monitor.set(255, 3, [1])
+  monitor.run_until(7_200)
+  expect monitor.inputs(255, 12, 2) == [3, 2]
+  expect monitor.inputs(255, 3) == [2]
+
+  monitor.set(255, 0, [1])
+  monitor.run_until(7_500)
+  expect monitor.inputs(255, 12, 2) == [0, 2]
+  expect monitor.log() == [
+    (1, 3_600, 255, 0, 1, 1_779),
+    (2, 3_600, 255, 1, 1, 1_779),
+    (3, 3_600, 255, 0, 3, 1_779),
+    (4, 7_500, 255, 0, 2, 2_088),
+    (5, 7_500, 255, 1, 2, 2_088),
+  ]
+
+  monitor.set(255, 2, [100])
+  expect monitor.inputs(255, 12, 6) == [3, 3, 2, 2, 0, 7]
+}
+
+test "a lid can keep the reserve alarm active, but can't raise it" {
+  var monitor = after_an_hour()
+  monitor.set(8, 0, [1, 5_000])
+  monitor.run_until(3_900)
+  monitor.set(8, 0, [0])
+  monitor.run_until(5_400)
+  monitor.set(8, 0, [1])
+  monitor.run_until(5_900)
+  expect monitor.inputs(8, 11, 2) == [32, 32]
+  expect monitor.log() == [(1, 4_800, 8, 5, 1, 660)]
+}
+
+fn hall_with(addresses: [Int]) -> Layout {
+  vessels = addresses.map(address => VesselRating {
+    address,
+    capacity_litres: 50,
+    minimum_litres: 15,
+    boil_off_ml_per_day: 3_000,
+  })
+
+  Layout {
+    room: RoomRating { cubic_metres: 20_000 },
+    branches: [Branch { chill_litres: 4, vessels }],
+  }
+}
+
+test "a vessel that runs dry while it waits for air raises each of its alarms in turn" {
+  var monitor = after_an_hour(hall_with([1]))
+  monitor.set(255, 1, [0, 1_900])
+  monitor.set(1, 1, [5_000])
+  monitor.run_until(32_400)
+  expect monitor.inputs(1, 11, 2) == [51, 51]
+  expect monitor.inputs(255, 12, 6) == [2, 2, 5, 5, 0, 5]
+  expect monitor.inputs(255, 500, 3) == [1, 255, 0]
+  expect monitor.log() == [
+    (1, 3_600, 255, 1, 1, 1_960),
+    (2, 3_601, 1, 5, 1, 498),
+    (3, 14_400, 1, 4, 1, 311),
+    (4, 23_689, 1, 0, 1, 149),
+    (5, 32_329, 1, 1, 1, 0),
+  ]
+}
+
+test "a new limit applies at once, to the time that's already counted" {
+  var monitor = after_an_hour()
+  monitor.set(1, 2, [1])
+  monitor.run_until(3_900)
+  monitor.set(255, 5, [5])
+  expect monitor.inputs(1, 11, 2) == [8, 8]
+  monitor.run_until(7_200)
+  expect monitor.log() == [(1, 3_900, 1, 3, 1, 1_996), (2, 4_898, 1, 3, 2, 1_999)]
+}
+
+test "a full log puts each new event in the oldest one's slot" {
+  var monitor = after_an_hour()
+  monitor.set(255, 4, [1])
+  for _ in 0..501 {
+    opened = monitor.counter(6)
+    monitor.set(3, 0, [1])
+    monitor.run_until(opened + 60)
+    monitor.set(3, 0, [0])
+    monitor.run_until(opened + 360)
+  }
+
+  expect monitor.counter(16) == 1_002
+  expect monitor.entry_at(1_000) == (1_001, 183_660, 3, 2, 1, 1_159)
+  expect monitor.entry_at(1_008) == (1_002, 183_960, 3, 2, 2, 1_156)
+  expect monitor.entry_at(1_016) == (3, 4_020, 3, 2, 1, 2_990)
+  expect monitor.entry_at(8_992) == (1_000, 183_600, 3, 2, 2, 1_160)
+}
+
+test "a bit, a limit or a register that doesn't exist is refused" {
+  var monitor = after_an_hour()
+  monitor.set(255, 2, [100])
+  expect monitor.set(1, 3, [64]) fails :illegal_value
+  expect monitor.set(255, 3, [4]) fails :illegal_value
+  for limit in 4..=6 {
+    for value in [0, 1_441] { expect monitor.set(255, limit, [value]) fails :illegal_value }
+  }
+
+  expect monitor.set(255, 3, [3, 20, 0]) fails :illegal_value
+  expect monitor.set(1, 4, [10]) fails :illegal_address
+  expect monitor.set(255, 7, [10]) fails :illegal_address
+  expect monitor.holdings(255, 3, 4) == [0, 10, 180, 24]
+  expect monitor.inputs(255, 12, 6) == [3, 3, 2, 2, 0, 2]
+
+  expect monitor.inputs(1, 13) fails :illegal_address
+  for register in [18, 499, 748, 999, 9_000] {
+    expect monitor.inputs(255, register) fails :illegal_address
+  }
+}
+
+test "a month of routine fills raises no alarm" {
+  set_time_limit(120s)
+  var monitor = Monitor()
+  monitor.run_until(30 * day)
+  expect monitor.counter(16) == 0 and monitor.log() == []
+  expect monitor.counter(8) == 1_652 and monitor.counter(10) == 90
+}
+
+test "an acknowledgement in a spill's write is logged with the oxygen after the spill" {
+  var monitor = after_an_hour()
+  monitor.set(255, 2, [30])
+  monitor.set(255, 2, [100, 3])
+  oxygen = monitor.inputs(255, 2)[0]
+  expect monitor.log()[1..] == [(2, 3_600, 255, 1, 3, oxygen), (3, 3_600, 255, 0, 1, oxygen)]
+}
+
+test "a plant that hasn't been judged yet has nothing to acknowledge" {
+  var monitor = Monitor()
+  expect monitor.inputs(9, 11, 2) == [0, 0]
+  monitor.set(9, 3, [63])
+  expect monitor.holdings(9, 3) == [0]
+  expect monitor.inputs(255, 12, 6) == [0, 0, 0, 0, 0, 0]
+}
+
+test "the list has room for every unit of the largest plant, in the layout's order" {
+  addresses = List.filled_by(247, i => 247 - i)
+  var monitor = Monitor(hall_with(addresses))
+  monitor.set(255, 2, [5_000, 0, 10, 180, 1_440])
+  expect monitor.inputs(255, 500, 124) + monitor.inputs(255, 624, 124) == addresses + [255]
+  expect monitor.log().map(entry => entry.2) == addresses + [255, 255]
+  expect monitor.inputs(255, 14, 2) == [249, 249]
+}
