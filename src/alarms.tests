@@ -1,3 +1,4 @@
+import ./alarm_model { Model }
 import ./layout { Branch, Layout, RoomRating, VesselRating }
 import ./monitor { Monitor }
 import ./units { day }
@@ -181,4 +182,94 @@ test "the list has room for every unit of the largest plant, in the layout's ord
   expect monitor.inputs(255, 500, 124) + monitor.inputs(255, 624, 124) == addresses + [255]
   expect monitor.log().map(entry => entry.2) == addresses + [255, 255]
   expect monitor.inputs(255, 14, 2) == [249, 249]
+}
+
+// ## Any session, against the model
+
+// The vessels are out of address order. At their worst they're dry in under half an hour, and the
+// first one's reserve is near the first limit.
+fn small_vessels() -> Layout {
+  vessels = [(7, 2), (2, 1)].map(((address, litres)) => VesselRating {
+    address,
+    capacity_litres: 2 * litres,
+    minimum_litres: litres,
+    boil_off_ml_per_day: if address == 7 { 3_990 } else { 1_950 },
+  })
+
+  Layout { branches: [Branch { chill_litres: 4, vessels }] }
+}
+
+type Pick = Int where 0 <= it < 6
+
+// Each writes a run of a unit's registers, whose values are picked from those below.
+data Step { unit: Pick, first: Pick, count: Pick, values: [Pick; 7], wait: Pick }
+
+const vessel_values = [
+  [1, 0, 1, 0, 0, 1],
+  [5_000, 100, 140, 200, 100, 5_000],
+  [1, 0, 1, 0, 1, 1],
+  [63, 0, 1, 12, 50, 32],
+]
+
+const controller_values = [
+  [1, 0, 1, 1, 0, 1],
+  [100, 0, 100, 20, 100, 100],
+  [0, 100, 0, 30, 0, 0],
+  [3, 0, 1, 2, 1, 2],
+  [1, 5, 10, 2, 1, 1_440],
+  [1, 5, 180, 16, 20, 1_440],
+  [24, 1, 3, 23, 25, 1_440],
+]
+
+const waits = [0, 1, 60, 299, 300, 901]
+
+fn expect_agreement(monitor: Monitor, model: Model) {
+  expect monitor.state.plant == model.plant
+  expect monitor.holdings(255, 4, 3) == model.limits
+  expect monitor.counter(16) == model.log.size
+  for slot, entry in model.log { expect monitor.entry_at(1_000 + 8 * slot) == entry }
+
+  var listed = List<Int>(), counts: List<Int> = [0, 0]
+  for unit in [7, 2, 255] {
+    bits: List<Int> = [model.bits(unit, until: 2), model.bits(unit, until: 3)]
+    expect monitor.inputs(unit, if unit == 255 { 12 } else { 11 }, 2) == bits
+    if bits != [0, 0] { listed.push(unit) }
+    for i in 0..2 { counts[i] += u8(bits[i]).count_ones() }
+  }
+
+  listed.grow_to(4, 0)
+  expect monitor.inputs(255, 500, 4) == listed
+  expect monitor.inputs(255, 14, 2) == counts
+}
+
+test "the alarms follow the model, and the plant does just what it would without them" (
+  has_leaked_for_hours: Bool,
+  steps: [Step; 24],
+) {
+  set_time_limit(120s)
+  var monitor = Monitor(small_vessels())
+  var model = Model { plant: monitor.state.plant }
+  if has_leaked_for_hours {
+    monitor.set(2, 1, [200])
+    model.set(2, 1, [200])
+    monitor.run_until(10_000)
+    model.run_for(10_000)
+  }
+
+  for step in steps {
+    unit = [7, 2, 255][step.unit % 3]
+    choices = if unit == 255 { controller_values[..] } else { vessel_values[..] }
+    first = step.first % choices.size
+    count = min(step.count + 1, choices.size - first)
+    values = List.filled_by(count, i => choices[first + i][step.values[i]])
+
+    // A reset is refused while the oxygen is low.
+    monitor.set(unit, first, values) catch :illegal_function { continue }
+    model.set(unit, first, values)
+    expect_agreement(monitor, model)
+
+    model.run_for(waits[step.wait])
+    monitor.run_until(model.plant.seconds)
+    expect_agreement(monitor, model)
+  }
 }
