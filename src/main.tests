@@ -296,3 +296,121 @@ test "a layout file chooses the vessels, and a different one can't replace a sav
     },
   )
 }
+
+// ## Alarms
+
+const acknowledge_register = 3
+
+fn inputs(connection: Str, unit: u8, first: u16, count: u16) -> List<Int> {
+  reply = call(connection, unit, 0x04, first, count)
+  List.filled_by(count, i => Int(reply.be16(2 + 2 * i) else panic("the read failed")))
+}
+
+test "a server that's killed along the way logs just what it would have anyway" {
+  vessel = `{"address":1,"capacity_litres":50,"minimum_litres":15,"boil_off_ml_per_day":3000}`
+  hall =
+    `{"room":{"cubic_metres":20000},"branches":[{"chill_litres":4,"vessels":[` + vessel + `]}]}`
+  settings = ["--listen", "127.0.0.1:8090", "--speed", "3600", "--layout", "hall.json"]
+  scenarios.run(main, settings: settings, files: [("hall.json", hall)], () => {
+    wait(1.2s)
+    expect set("drill", controller, 1, 0)
+    expect set("drill", controller, spill_register, 1_900)
+    expect set("drill", 1, 1, 5_000)
+    for _ in 0..8 {
+      kill()
+      start([])
+      wait(1.2s)
+    }
+
+    expect input("monitor", controller, 7) == 32_400
+    expect inputs("monitor", 1, 11, 2) == [51, 51]
+    expect inputs("monitor", controller, 12, 6) == [2, 2, 5, 5, 0, 5]
+    expect inputs("monitor", controller, 500, 3) == [1, 255, 0]
+    expect inputs("monitor", controller, 1_000, 8) == [0, 1, 0, 3_600, 255, 1, 1, 1_960]
+    expect inputs("monitor", controller, 1_008, 8) == [0, 2, 0, 3_601, 1, 5, 1, 498]
+    expect inputs("monitor", controller, 1_016, 8) == [0, 3, 0, 14_400, 1, 4, 1, 311]
+    expect inputs("monitor", controller, 1_024, 8) == [0, 4, 0, 23_689, 1, 0, 1, 149]
+    expect inputs("monitor", controller, 1_032, 8) == [0, 5, 0, 32_329, 1, 1, 1, 0]
+  })
+}
+
+test "a power failure loses no limit, and none of the time counted towards raising or clearing" {
+  with_server(speed: 100, () => {
+    wait(1.2s)
+    expect set("a", controller, 4, 2) and set("a", controller, 5, 3)
+    expect set("a", 8, 0, 1) and set("a", 8, 2, 1)
+    wait(1s)
+    power_loss()
+    start([])
+    wait(1.2s)
+    expect set("b", 8, 0, 0) and set("b", 8, 2, 0)
+    wait(1s)
+    power_loss()
+    start([])
+    wait(3s)
+    expect inputs("c", controller, 14, 4) == [0, 2, 0, 4]
+    times = List.filled_by(4, slot => input("c", controller, u16(1_003 + 8 * slot)))
+    expect times == [220, 280, 600, 600]
+  })
+}
+
+test "a refused write acknowledges nothing, sets no limit and logs nothing" {
+  with_server(() => {
+    expect set("a", controller, spill_register, 100)
+    expect send("a", hex("0001 0000 000d ff 10 0003 0003 06 0003 0014 0000"))
+      == hex("0001 0000 0003 ff 90 03")
+    wait(2s)
+    set_disk_fault(:full)
+    expect call("a", controller, 0x06, acknowledge_register, 3) == [0x86, 0x04]
+    expect call("b", controller, 0x03, 3, 4) == hex("03 08 0000 000a 00b4 0018")
+    expect inputs("b", controller, 12, 6) == [3, 3, 2, 2, 0, 2]
+  })
+}
+
+test "an alarm that several clients acknowledge at once is logged once, and each can read that" {
+  with_server(() => {
+    expect set("drill", controller, spill_register, 100)
+    seen = simulate(only: [], () => tasks.map_index(3, i => {
+      was_confirmed = set("client-{i}", controller, acknowledge_register, 1)
+      (was_confirmed, inputs("client-{i}", controller, 1_020, 3))
+    }))
+
+    for (was_confirmed, event) in seen { expect was_confirmed and event == [255, 0, 3] }
+    expect inputs("monitor", controller, 12, 6) == [3, 2, 2, 1, 0, 3]
+  })
+}
+
+test "whatever fails, an acknowledgement is saved along with its event, or neither is" {
+  with_server(() => {
+    expect set("drill", controller, spill_register, 100)
+    was_confirmed = simulate(() => set("operator", controller, acknowledge_register, 1))
+    power_loss()
+    start([])
+    summary = inputs("after", controller, 12, 6)
+    expect summary == [3, 2, 2, 1, 0, 3] or (not was_confirmed and summary == [3, 3, 2, 2, 0, 2])
+  })
+}
+
+// A build with no alarms saved this, an hour after a spill and the opening of vessel 8's lid.
+const before_alarms = embed "before_alarms/"
+
+test "a plant that was saved before there were alarms has none, and is judged from then on" {
+  paths = before_alarms.map(((name, _)) => "data/{name}")
+  files = List.filled_by(paths.size, i => (paths[i][..], before_alarms[i].1))
+  scenarios.run(
+    main,
+    settings: ["--listen", "127.0.0.1:8090", "--speed", "700"],
+    files: files,
+    () => {
+      expect inputs("a", controller, 3, 5) == [locked_out, 0, 0, 0, 3_600]
+      expect inputs("a", controller, 12, 6) == [0, 0, 0, 0, 0, 0]
+      expect inputs("a", 8, 11, 2) == [0, 0]
+      expect call("a", controller, 0x03, 4, 3) == hex("03 06 000a 00b4 0018")
+
+      wait(1.2s)
+      expect inputs("a", controller, 12, 6) == [3, 3, 3, 3, 0, 3]
+      expect inputs("a", controller, 1_003, 4) == [3_601, 255, 0, 1]
+      expect inputs("a", controller, 1_019, 4) == [4_201, 8, 2, 1]
+    },
+  )
+}
