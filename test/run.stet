@@ -35,6 +35,17 @@ fn controller_input(client: net.Conn, register: u16) -> Int {
   receive(client, 11).be16(9) else panic("the reply is short")
 }
 
+fn write(client: net.Conn, unit: Int, register: u16, value: u16) {
+  frame = request(unit, 0x06, register, value)
+  client.add(frame)
+  if receive(client, frame.size) != frame { panic("a write wasn't confirmed") }
+}
+
+fn controller_counter(client: net.Conn, first: u16) -> Int {
+  client.add(request(controller, 0x04, first, 2))
+  receive(client, 13).be32(9) else panic("the reply is short")
+}
+
 fn poll_every_vessel(clients: [net.Conn]) {
   reply_size = 9 + 2 * 11
   requests = List.filled_by(vessel_count, i => request(i + 1, 0x04, 0, 11)).flat_map(each => each)
@@ -50,6 +61,44 @@ fn poll_every_vessel(clients: [net.Conn]) {
       if reply.be16(25) != 0 { panic("a vessel is below its minimum") }
     }
   }
+}
+
+// In a lockout, this gives each vessel three alarms at once, and a fourth when it runs low.
+fn fill_the_log(client: net.Conn) {
+  for (register, limit) in [(4, 1), (5, 1), (6, 1_440)] {
+    write(client, controller, u16(register), u16(limit))
+  }
+
+  for unit in 1..=vessel_count {
+    write(client, unit, 0, 1)
+    write(client, unit, 2, 1)
+    write(client, unit, 3, 63)
+  }
+
+  deadline = Clock.monotonic() + 10s
+  while controller_counter(client, 16) <= 1_000 {
+    if Clock.monotonic() > deadline { panic("the log didn't fill") }
+    _ = tasks.sleep(200ms)
+  }
+}
+
+fn poll_the_list_and_the_log(client: net.Conn) {
+  for first in [500, 623] + List.filled_by(64, i => 1_000 + 125 * i) {
+    client.add(request(controller, 0x04, u16(first), 125))
+    _ = receive(client, 9 + 2 * 125)
+  }
+}
+
+// The clock moves an hour at a time, so the measure may be one of those short.
+fn check_the_pace(client: net.Conn) {
+  began_at = controller_counter(client, 6)
+  end = Clock.monotonic() + 10s
+  while Clock.monotonic() < end {
+    poll_the_list_and_the_log(client)
+    _ = tasks.sleep(200ms)
+  }
+
+  if controller_counter(client, 6) - began_at < 9 * 3_600 { panic("the simulation fell behind") }
 }
 
 fn main() {
@@ -78,9 +127,11 @@ fn main() {
     _ = tasks.sleep(500ms)
   }
 
-  clients[0].add(request(controller, 0x06, 2, 5_000))
-  _ = receive(clients[0], 12)
+  write(clients[0], controller, 2, 5_000)
   if controller_input(clients[1], 3) != 2 { panic("the largest spill didn't lock the supply out") }
+
+  fill_the_log(clients[0])
+  check_the_pace(clients[0])
 
   // On Windows, :term is a kill.
   stopped = exec.stop(server, :term, 10s)
