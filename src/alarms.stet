@@ -36,18 +36,54 @@ pub fn Alarms.panel(self, device: Device) -> Panel {
 fn Alarms.of_vessel(self, index: Size) -> VesselAlarms { @vessels.get(index) else VesselAlarms {} }
 
 pub fn Alarms.judge(edit self, plant: Plant) {
+  spec before = old self
+
+  // The log gains one event for each alarm that changes, by unit and then by bit, and no other.
+  claim @log.has_added(
+    before.log,
+    @vessel_events_since(before, plant, plant.vessels.size)
+      + @events_since(before, plant, :controller),
+  )
+
+  claim @limits == before.limits
+  claim every index, vessel in plant.vessels {
+    @of_vessel(index).is_judged(before.of_vessel(index), vessel, @limits, plant.seconds)
+  }
+
+  claim every bit, alarm in @controller.alarms {
+    holds = (bit, plant.room.supply) is (0 | 1, :locked_out) | (1, :cautious)
+    alarm.is_judged(before.controller.alarms[bit], holds, plant.seconds)
+  }
+
+  claim @has_acknowledged_nothing_since(before)
+  claim @misses_no_danger(plant)
+
   @vessels.grow_to(plant.vessels.size, VesselAlarms {})
   var events = List<Event>()
   for index, vessel in plant.vessels {
+    invariant events == @vessel_events_since(before, plant, index)
+
+    spec so_far = self
     events.append(@vessels[index].judge(vessel, @limits, plant.seconds))
+    proof later_vessels_are_ignored(so_far, self, before, plant, index)
   }
 
+  spec after_vessels = self
   conditions = controller_conditions(plant.room)
   events.append(@controller.judge(conditions, :controller(plant.room.oxygen), plant.seconds))
   @log.record(events)
+  proof later_vessels_are_ignored(after_vessels, self, before, plant, plant.vessels.size)
 }
 
 pub fn Alarms.acknowledge(edit self, plant: Plant, device: Device, bits: u16) {
+  require if device is :vessel(index) { index < plant.vessels.size }
+
+  spec before = old self
+
+  claim @log.has_added(before.log, @events_since(before, plant, device))
+  claim @panel(device).has_acknowledged(before.panel(device), bits)
+  claim every other: Device { other == device or @panel(other) == before.panel(other) }
+
   events = match device {
     :controller => @controller.acknowledge(bits, :controller(plant.room.oxygen), plant.seconds)
     :vessel(index) => {
@@ -69,6 +105,9 @@ fn controller_conditions(room: Room) -> Conditions {
 data VesselAlarms { panel: Panel = Panel(), lid_open_since: Int? = none, fill_since: Int? = none }
 
 fn VesselAlarms.judge(edit self, vessel: Vessel, limits: Limits, now: Int) -> List<Event> {
+  claim @is_judged(old self, vessel, limits, now)
+  claim result == @panel.events_since(old @panel, source_of(vessel), now)
+
   @lid_open_since = unbroken_since(@lid_open_since, vessel.is_lid_open, now)
   @fill_since = unbroken_since(@fill_since, vessel.demand is not :idle, now)
 
@@ -95,3 +134,85 @@ fn has_lasted(since: Int?, seconds: Int, now: Int) -> Bool {
 }
 
 fn source_of(vessel: Vessel) -> Source { :vessel(vessel.rating.address, vessel.level) }
+
+// ## Terms for claims
+
+// One event for each of the device's alarms that differs, with the plant's time and reading.
+pub spec fn Alarms.events_since(
+  self,
+  earlier: Alarms,
+  plant: Plant,
+  device: Device,
+) -> List<Event> {
+  source: Source = match device {
+    :controller => :controller(plant.room.oxygen)
+    :vessel(index) => :vessel(plant.vessels[index].rating.address, plant.vessels[index].level)
+  }
+
+  @panel(device).events_since(earlier.panel(device), source, plant.seconds)
+}
+
+// Those of the first `count` vessels, in order.
+spec fn Alarms.vessel_events_since(self, earlier: Alarms, plant: Plant, count: Int) -> List<Event> {
+  if not (0 < count <= plant.vessels.size) { return [] }
+  @vessel_events_since(earlier, plant, count - 1)
+    + @events_since(earlier, plant, :vessel(count - 1))
+}
+
+proof fn later_vessels_are_ignored(
+  a: Alarms,
+  b: Alarms,
+  earlier: Alarms,
+  plant: Plant,
+  count: Int,
+) {
+  require count <= plant.vessels.size
+  require every index in 0..count { a.panel(:vessel(index)) == b.panel(:vessel(index)) }
+
+  claim a.vessel_events_since(earlier, plant, count) == b.vessel_events_since(earlier, plant, count)
+
+  if count > 0 { later_vessels_are_ignored(a, b, earlier, plant, count - 1) }
+}
+
+pub spec fn Alarms.has_acknowledged_nothing_since(self, earlier: Alarms) -> Bool {
+  every device: Device {
+    every bit, alarm in earlier.panel(device).alarms {
+      if alarm.is_unacknowledged { @panel(device).alarms[bit].is_unacknowledged }
+    }
+  }
+}
+
+// No samples are at risk, and no air is unfit to breathe, without an active alarm.
+pub spec fn Alarms.misses_no_danger(self, plant: Plant) -> Bool {
+  (plant.room.oxygen >= 195_000_000 or @controller.alarms[0].is_active())
+    and every index, vessel in plant.vessels {
+      if vessel.is_below_minimum() { @panel(:vessel(index)).alarms[0].is_active() }
+    }
+}
+
+spec fn VesselAlarms.is_judged(
+  self,
+  earlier: VesselAlarms,
+  vessel: Vessel,
+  limits: Limits,
+  now: Int,
+) -> Bool {
+  opened = earlier.lid_open_since else now
+  began = earlier.fill_since else now
+  has_fill = vessel.demand is :requested(_) | :grouped
+  @lid_open_since == (if vessel.is_lid_open { some(opened) } else { none })
+    and @fill_since == (if has_fill { some(began) } else { none })
+    and every bit, was in earlier.panel.alarms {
+      holds = match bit {
+        0 => vessel.is_below_minimum()
+        1 => vessel.level == 0
+        2 => vessel.is_lid_open and now >= opened + 60 * limits.lid_minutes
+        3 => has_fill and now >= began + 60 * limits.fill_minutes
+        4 => vessel.evidence.is_suspect()
+        else => min(vessel.seconds_until(0) / 360, 65_535) < 10 * limits.reserve_hours
+          and (was.is_active() or (not vessel.is_lid_open and vessel.is_settled()))
+      }
+
+      @panel.alarms[bit].is_judged(was, holds, now)
+    }
+}

@@ -10,13 +10,16 @@ import server/config
 import server/listener
 import server/rules
 import server/saved_state
+import ./alarms
 import ./layout { Layout }
 import ./pacer
 import ./room
 import ./state { database }
 import ./talk
 
-// The room takes commands only from a connection, so the pacer and start-up can't reset a lockout.
+// Commands come only from a connection, so the pacer and start-up can't reset a lockout or
+// acknowledge an alarm.
+claim never uses alarms.Alarms.acknowledge except [state.State.write]
 claim never uses room.Room.apply except [state.State.write]
 claim never uses state.State.write except [talk.save_write]
 claim never uses talk.save_write except [talk.handle_connection]

@@ -93,8 +93,50 @@ pub fn write(edit plant: Plant, edit alarms: Alarms, unit: u8, request: Write) {
     any vessel in plant.vessels { vessel.rating.address == unit and vessel.is_lid_open }
   }
 
+  // It acknowledges exactly the alarms that it names, and logs that. It raises and clears none.
+  claim if succeeds and find_device(old plant, unit) returns device {
+    alarms.log.has_added(old alarms.log, alarms.events_since(old alarms, plant, device))
+  }
+
+  claim every device: Device {
+    every bit, was in (old alarms).panel(device).alarms {
+      now = alarms.panel(device).alarms[bit]
+      if acknowledges(old plant, unit, request, device, bit) {
+        fails or now == Alarm { ..was, is_unacknowledged: false }
+      } else {
+        now == was
+      }
+    }
+  }
+
+  claim if request.first >= 3 { identical(plant, old plant) }
+
   device = find_device(plant, unit)
   for offset, value in request.values {
+    invariant if offset == 0 { identical(plant, old plant) }
+    invariant if device is :vessel(index)
+        and request.first == 0
+        and request.values[..offset].first() == 1 {
+      plant.vessels[index].rating.address == unit and plant.vessels[index].is_lid_open
+    }
+
+    invariant every index, vessel in old plant.vessels {
+      plant.vessels[index].heat_leak == vessel.heat_leak
+        or (device == :vessel(index)
+          and request.values.get(1 - request.first) == plant.vessels[index].heat_leak)
+    }
+
+    // The alarms and the log change at holding 3 alone, and the plant only before it.
+    spec bits = request.values[..offset].get(3 - request.first) else 0
+
+    invariant alarms.panel(device).has_acknowledged((old alarms).panel(device), bits)
+    invariant every other: Device {
+      other == device or alarms.panel(other) == (old alarms).panel(other)
+    }
+
+    invariant if request.first + offset <= 3 { identical(alarms, old alarms) }
+    invariant alarms.log.has_added(old alarms.log, alarms.events_since(old alarms, plant, device))
+
     register = request.first + offset
     if register >= acknowledge_register {
       write_to_alarms(edit alarms, plant, device, register, value)
@@ -356,6 +398,18 @@ spec fn has_registers(plant: Plant, unit: Int, bank: Bank, first: Int, count: In
     or (first >= 200 and last <= 446)
     or (first >= 500 and last <= 747)
     or (first >= 1_000 and last <= 8_999)
+}
+
+// The write is to this device, and has this bit set in its value for holding 3.
+pub spec fn acknowledges(plant: Plant, unit: u8, request: Write, device: Device, bit: Int) -> Bool {
+  is_addressed = match device {
+    :controller => unit == 255
+    :vessel(index) => plant.vessels.find_where(vessel => vessel.rating.address == unit) == index
+  }
+
+  is_addressed
+    and request.values.get(3 - request.first) is some(bits)
+    and panel.is_bit_set(bits, bit)
 }
 
 // Whether an input register has the right value, if it's one that a monitor raises an alarm on.

@@ -1,7 +1,7 @@
 // What is saved on disk, which is the plant and its alarms, and the rules that every change keeps.
 import server/saved_state
 import server/store
-import ./alarms { Alarms }
+import ./alarms { Alarms, Device }
 import ./layout { Layout }
 import ./modbus { Write }
 import ./plant { Plant }
@@ -51,6 +51,7 @@ pub fn State.new() -> State { State {} }
 pub fn State.install(edit self, chosen: Layout) {
   claim @is_installed and @resets == old @resets
   claim if old @is_installed { identical(@plant, old @plant) }
+  claim identical(@alarms, old @alarms)
 
   if not @is_installed { @plant = Plant(chosen) }
   @is_installed = true
@@ -60,8 +61,20 @@ pub fn State.run_for(edit self, seconds: Size) {
   require @is_installed
 
   claim @resets == old @resets
+  claim @alarms.has_acknowledged_nothing_since(old @alarms)
+  claim if seconds > 0 { @alarms.misses_no_danger(@plant) }
+
+  // The plant does just what it would with no alarms.
+  spec was = old @plant
+  claim identical(@plant, left_alone(was, seconds))
 
   for _ in 0..seconds {
+    invariant if was.room.is_locked_out() {
+      @plant.room.is_locked_out()
+        and @plant.delivered == was.delivered
+        and @plant.vented == was.vented
+    }
+
     @plant.run_for(1)
     @alarms.judge(@plant)
   }
@@ -72,8 +85,33 @@ pub fn State.write(edit self, unit: u8, request: Write) {
   require @is_installed
 
   claim @resets == old @resets or registers.is_reset(unit, request)
+  claim if succeeds { @alarms.misses_no_danger(@plant) }
+
+  // Acknowledgements and limits leave the plant just as it was.
+  claim if request.first >= 3 { identical(@plant, old @plant) }
+
+  // An alarm stays unacknowledged, unless this write is for that very alarm.
+  claim every device: Device {
+    every bit, alarm in (old @alarms).panel(device).alarms {
+      if alarm.is_unacknowledged
+          and not registers.acknowledges(old @plant, unit, request, device, bit) {
+        @alarms.panel(device).alarms[bit].is_unacknowledged
+      }
+    }
+  }
 
   registers.write(edit @plant, edit @alarms, unit, request)
   if registers.is_reset(unit, request) { @resets += 1 }
   @alarms.judge(@plant)
+}
+
+// ## Terms for claims
+
+spec fn left_alone(plant: Plant, seconds: Int) -> Plant {
+  if seconds <= 0 { plant } else { a_second_later(left_alone(plant, seconds - 1)) }
+}
+
+fn a_second_later(take plant: Plant) -> Plant {
+  plant.run_for(1)
+  plant
 }
