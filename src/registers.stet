@@ -1,9 +1,10 @@
 // The register map: what each Modbus register means. README.md has it as tables.
+import arrays
 import ./alarms { Alarms, Device, Limit, Limits }
-import ./event_log { Change, EventLog }
+import ./event_log { Change, Event, EventLog }
 import ./layout
 import ./modbus { Bank, Exception, Read, Write }
-import ./panel { Alarm, Panel }
+import ./panel { Alarm, is_bit_set, max_alarms, Panel }
 import ./plant { Plant }
 import ./room { Oxygen, Room, RoomCommand, Supply, Ventilation }
 import ./units { hour, litre, Volume }
@@ -29,9 +30,16 @@ pub fn read(plant: Plant, alarms: Alarms, unit: u8, request: Read) -> List<u16> 
   claim succeeds == has_registers(plant, unit, request.bank, request.first, request.count)
   claim if succeeds { result.size == request.count }
 
-  // The suspect flag, count and list match the evidence, and the other alarms are true too.
+  // The suspect flag, count and list match the evidence, and the other readings are true too.
   claim if succeeds and request.bank is :input {
-    every offset, value in result { is_true_alarm(plant, unit, request.first + offset, value) }
+    every offset, value in result { is_true_reading(plant, unit, request.first + offset, value) }
+  }
+
+  // So are the alarms' bits and the log.
+  claim if succeeds and request.bank is :input {
+    every offset, value in result {
+      shows_alarms(plant, alarms, unit, request.first + offset, value)
+    }
   }
 
   // A monitor is never told to suspect a vessel that has nothing against it.
@@ -111,6 +119,11 @@ pub fn write(edit plant: Plant, edit alarms: Alarms, unit: u8, request: Write) {
 
   claim if request.first >= 3 { identical(plant, old plant) }
 
+  // Each limit is what was last written to its own register.
+  claim if succeeds {
+    has_set_limits(alarms.limits, old alarms.limits, unit, request.first, request.values)
+  }
+
   device = find_device(plant, unit)
   for offset, value in request.values {
     invariant if offset == 0 { identical(plant, old plant) }
@@ -134,6 +147,13 @@ pub fn write(edit plant: Plant, edit alarms: Alarms, unit: u8, request: Write) {
       other == device or alarms.panel(other) == (old alarms).panel(other)
     }
 
+    invariant has_set_limits(
+      alarms.limits,
+      old alarms.limits,
+      unit,
+      request.first,
+      request.values[..offset],
+    )
     invariant if request.first + offset <= 3 { identical(alarms, old alarms) }
     invariant alarms.log.has_added(old alarms.log, alarms.events_since(old alarms, plant, device))
 
@@ -294,35 +314,41 @@ fn write_to_alarms(edit alarms: Alarms, plant: Plant, device: Device, register: 
   }
 }
 
-fn active_bits(panel: Panel) -> Int { pack_bits(panel.alarms.map(alarm => alarm.is_active())) }
+fn active_bits(panel: Panel) -> Int {
+  claim shows_active(panel, result)
 
-fn unacknowledged_bits(panel: Panel) -> Int {
-  pack_bits(panel.alarms.map(alarm => alarm.is_unacknowledged))
+  pack_bits(arrays.map(panel.alarms, alarm => alarm.is_active()))
 }
 
-// Each unit's id and its alarms, in the layout's order and then the controller.
-fn panels(plant: Plant, alarms: Alarms) -> List<(Int, Panel)> {
-  var units = List<(Int, Panel)>()
-  for index, vessel in plant.vessels {
-    units.push((vessel.rating.address, alarms.panel(:vessel(index))))
-  }
+fn unacknowledged_bits(panel: Panel) -> Int {
+  claim shows_unacknowledged(panel, result)
 
-  units.push((controller_unit, alarms.panel(:controller)))
-  units
+  pack_bits(arrays.map(panel.alarms, alarm => alarm.is_unacknowledged))
+}
+
+// In the layout's order, and then the controller.
+fn devices(plant: Plant) -> List<Device> {
+  List.filled_by(plant.vessels.size, index => Device.vessel(index)) + [Device.controller]
 }
 
 fn count_alarms(plant: Plant, alarms: Alarms, counts: fn(Alarm) -> Bool) -> Int {
-  panels(plant, alarms).sum(((_, panel)) => panel.alarms.count(counts))
+  devices(plant).sum(device => alarms.panel(device).alarms.count(counts))
 }
 
 // The list has room for every address and the controller, and is padded with zeros.
 fn attention_at(plant: Plant, alarms: Alarms, position: Size) -> Int? {
   if position > layout.max_address { return none }
-  listed = panels(plant, alarms).filter(((_, panel)) => panel.needs_attention())
-  if position < listed.size { listed[position].0 } else { 0 }
+  listed = devices(plant).filter(device => alarms.panel(device).needs_attention())
+  if position >= listed.size { return 0 }
+  match listed[position] {
+    :vessel(index) => plant.vessels[index].rating.address
+    :controller => controller_unit
+  }
 }
 
 fn log_word(log: EventLog, offset: Size) -> Int? {
+  claim if result is some(value) { shows_log(log, offset, value) }
+
   slot = offset / registers_per_event
   if slot >= event_log.capacity { return none }
 
@@ -364,7 +390,9 @@ fn parse_flag(value: u16) -> Bool {
 }
 
 // The first flag is bit 0.
-fn pack_bits(flags: [Bool]) -> Int {
+fn pack_bits(flags: [Bool; max_alarms]) -> Int {
+  claim 0 <= result < 64 and every bit, is_set in flags { is_bit_set(result, bit) == is_set }
+
   var bits = 0
   for is_set in reverse flags { bits = 2 * bits + flag(is_set) }
   bits
@@ -407,13 +435,11 @@ pub spec fn acknowledges(plant: Plant, unit: u8, request: Write, device: Device,
     :vessel(index) => plant.vessels.find_where(vessel => vessel.rating.address == unit) == index
   }
 
-  is_addressed
-    and request.values.get(3 - request.first) is some(bits)
-    and panel.is_bit_set(bits, bit)
+  is_addressed and request.values.get(3 - request.first) is some(bits) and is_bit_set(bits, bit)
 }
 
 // Whether an input register has the right value, if it's one that a monitor raises an alarm on.
-spec fn is_true_alarm(plant: Plant, unit: Int, register: Int, value: Int) -> Bool {
+spec fn is_true_reading(plant: Plant, unit: Int, register: Int, value: Int) -> Bool {
   if unit == 255 { return is_true_of_plant(plant, register, value) }
   any vessel in plant.vessels {
     vessel.rating.address == unit and is_true_of_vessel(vessel, register, value)
@@ -449,4 +475,63 @@ spec fn accused_by(unit: Int, register: Int, value: Int) -> Int? {
   if value == 0 { return none }
   if unit == 255 and 200 <= register <= 446 { return value }
   if unit != 255 and register == 7 { unit } else { none }
+}
+
+spec fn has_set_limits(now: Limits, was: Limits, unit: Int, first: Int, values: [u16]) -> Bool {
+  if unit != 255 { return now == was }
+  now.lid_minutes == (values.get(4 - first) else was.lid_minutes)
+    and now.fill_minutes == (values.get(5 - first) else was.fill_minutes)
+    and now.reserve_hours == (values.get(6 - first) else was.reserve_hours)
+}
+
+// Whether an input register has the right value, if it belongs to the alarms or their log.
+spec fn shows_alarms(plant: Plant, alarms: Alarms, unit: Int, register: Int, value: Int) -> Bool {
+  if unit != 255 {
+    index = plant.vessels.find_where(vessel => vessel.rating.address == unit) else return false
+    return (register != 11 or shows_active(alarms.panel(:vessel(index)), value))
+      and (register != 12 or shows_unacknowledged(alarms.panel(:vessel(index)), value))
+  }
+
+  match register {
+    12 => shows_active(alarms.panel(:controller), value)
+    13 => shows_unacknowledged(alarms.panel(:controller), value)
+    16 => value == alarms.log.latest_number / 65_536 % 65_536
+    17 => value == alarms.log.latest_number % 65_536
+    1_000..=8_999 => shows_log(alarms.log, register - 1_000, value)
+    else => true
+  }
+}
+
+spec fn shows_active(panel: Panel, bits: Int) -> Bool {
+  bits < 64 and every bit, alarm in panel.alarms { is_bit_set(bits, bit) == alarm.is_active() }
+}
+
+spec fn shows_unacknowledged(panel: Panel, bits: Int) -> Bool {
+  bits < 64
+    and every bit, alarm in panel.alarms { is_bit_set(bits, bit) == alarm.is_unacknowledged }
+}
+
+// A slot that's unused reads 0, and each event that's kept is in its own slot.
+spec fn shows_log(log: EventLog, offset: Int, value: Int) -> Bool {
+  if offset >= 8 * log.latest_number { return value == 0 }
+  every number in 1..=log.latest_number {
+    if log.get(number) is some(event) and offset / 8 == (number - 1) % 1_000 {
+      shows_event(number, event, offset % 8, value)
+    }
+  }
+}
+
+spec fn shows_event(number: Int, event: Event, word: Int, value: Int) -> Bool {
+  match (word, event.source) {
+    (0, _) => value == number / 65_536 % 65_536
+    (1, _) => value == number % 65_536
+    (2, _) => value == event.seconds.floor_div(65_536).floor_mod(65_536)
+    (3, _) => value == event.seconds.floor_mod(65_536)
+    (4, :vessel(address, _)) => value == address
+    (4, :controller(_)) => value == 255
+    (5, _) => value == event.bit
+    (6, _) => (event.change, value) is (:raised, 1) | (:cleared, 2) | (:acknowledged, 3)
+    (_, :vessel(_, level)) => value == level / 100_000_000
+    (_, :controller(oxygen)) => value == oxygen / 100_000
+  }
 }
