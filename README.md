@@ -1,6 +1,6 @@
 # Liquid nitrogen fill line
 
-A Modbus TCP server that simulates a biobank's sample vessels, which share one nitrogen pipe. A warm pipe turns the first liquid into gas, so the controller tops vessels up in groups, while it watches the room's oxygen. It reports each vessel's hours of reserve, and singles out any whose insulation seems to be failing.
+A Modbus TCP server that simulates a biobank's sample vessels, which share one nitrogen pipe. A warm pipe turns the first liquid into gas, so the controller tops vessels up in groups, while it watches the room's oxygen. It reports each vessel's hours of reserve, and singles out any whose insulation seems to be failing. Its alarms wait to be acknowledged, and it keeps a log of them.
 
 ## Running it
 
@@ -64,6 +64,27 @@ Over 60 days, the default plant spends 180 litres on chilling, where filling eac
 
 Insulation is suspect after three hours of evidence in a row that each average over 150% of the rated boil-off, and one hour within that limit clears it. Nothing is evidence while the lid is open or for 15 minutes after. Fills are metered, so they hide nothing. A dry vessel gives evidence only while it boils off a fill at over that limit.
 
+## Alarms
+
+| Unit | Bit | Condition |
+|-|-|-|
+| Vessel | 0 | It's below its minimum |
+| | 1 | It has no liquid at all |
+| | 2 | Its lid has been open, unbroken, for at least the lid limit |
+| | 3 | A fill has been waiting or under way, unbroken, for at least the fill limit, even in a lockout |
+| | 4 | Its insulation is suspect |
+| | 5 | Its reserve is under the reserve limit. This isn't raised while its lid is open or for 15 minutes after, but it can stay active then |
+| Controller | 0 | The supply is locked out |
+| | 1 | The supply is cautious or locked out |
+
+Conditions are *judged* after each simulated second, and after each accepted write as a whole. Unbroken time runs from the first judging that found it so, and a new limit applies to time that's already counted.
+
+- An inactive alarm whose condition holds is **raised**, which makes it active and unacknowledged.
+- It **clears** 300 seconds after the last judging at which its condition held. That doesn't acknowledge it.
+- A client **acknowledges** it, active or not, by writing its bit to the unit's holding 3. That doesn't clear it.
+
+Each of those is an event in the log, numbered from 1. A judging's events go by unit, in the layout's order and then the controller, and then by bit. A write's acknowledgements come before its judging. Reading consumes nothing, so several monitors can follow the log. The alarms, their timing, the limits and the log are saved with the plant.
+
 ## Registers
 
 The server has functions 3, 4, 6 and 16. Registers are numbered from 0, as on the wire.
@@ -81,12 +102,14 @@ The server has functions 3, 4, 6 and 16. Registers are numbered from 0, as on th
 | 8 | 1 if it's below its minimum |
 | 9 | Fill state: 0 idle, 1 waiting, 2 chilling the pipe or waiting for the air to do so, 3 filling |
 | 10 | How warm its pipe is, from 0 to 100 |
+| 11, 12 | Its active alarms, and its unacknowledged ones, as bits |
 
 | Holding | Meaning |
 |-|-|
 | 0 | Lid: 1 open, 0 closed |
 | 1 | Heat leak, from 100 (sound insulation) to 5000 percent. The controller has to infer this from the level |
 | 2 | Write 1 to request a fill, or 0 to withdraw that. It reads 1 while any fill is waiting or under way |
+| 3 | Write bits, up to 63, to acknowledge those alarms. It reads 0 |
 
 **The controller** is unit 255.
 
@@ -97,13 +120,31 @@ The server has functions 3, 4, 6 and 16. Registers are numbered from 0, as on th
 | 3 | Supply: 0 open, 1 cautious, 2 locked out |
 | 4, 5 | The number of vessels below their minimum, and of open valves, even those throttled to nothing |
 | 6-7, 8-9, 10-11 | Simulated seconds, litres delivered, and litres spent on chilling. Each has its high word first, and rolls over at 2^32 |
+| 12, 13 | Its own active alarms, and its unacknowledged ones, as bits |
+| 14, 15 | How many alarms are active, and unacknowledged, in the whole plant |
+| 16-17 | The latest event's number, or 0 |
 | 200-446 | The suspect vessels' addresses, and then zeros |
+| 500-747 | The units with any active or unacknowledged alarm, in the layout's order and then the controller, and then zeros |
+| 1000-8999 | The latest 1000 events. Unused slots read 0 |
+
+Event n has eight registers, from 1000 + 8 × ((n − 1) mod 1000). Numbers in two registers work as the clock's do.
+
+| Offset | Meaning |
+|-|-|
+| 0-1, 2-3 | Its number, and the clock |
+| 4, 5 | The unit, and the bit's number |
+| 6 | 1 raised, 2 cleared, 3 acknowledged |
+| 7 | The vessel's level, or for the controller the oxygen, as it read then |
+
+The controller's holding registers are these.
 
 | Holding | Meaning |
 |-|-|
 | 0 | Write 1 to reset the lockout. It reads 0 |
 | 1 | Ventilation, from 0 to 100 percent |
 | 2 | Write up to 5000 to spill that many litres in the room. It reads 0 |
+| 3 | Write bits, up to 3, to acknowledge those alarms. It reads 0 |
+| 4, 5, 6 | The lid limit (10 minutes at first), fill limit (180 minutes) and reserve limit (24 hours), each from 1 to 1440 |
 
 The exceptions are 1 for another function or for a reset while oxygen is still low, 2 for an unknown register, 3 for a bad value, 4 if a write couldn't be saved, and 11 for an unknown unit.
 
@@ -168,10 +209,21 @@ How fast vessels boil off, the pipe warms and the air clears is only tested, and
 
 That three whole hours are needed and are enough, that one clears a vessel, and that a lid takes 15 minutes to settle are only tested.
 
+**Alarms and the log**
+
+- A judging raises and clears exactly the alarms that the rules above call for. After any time has passed or a write is accepted, each vessel below its minimum has an active alarm, and so does oxygen below 19.5%.
+- A raised alarm stays unacknowledged through any time and any write, except a write of its own bit to its own unit's holding 3. If that's accepted, it acknowledges the alarm. It can only come from a client's frame.
+- A judging, or a write's acknowledgements, adds one event for each alarm that it changes and no others, in order, with the next numbers and with the plant's time and reading. The latest 1000 events are kept unchanged.
+- As time passes, the plant does exactly what it would with no alarms. A write of only acknowledgements and limits leaves it just as it was.
+- An accepted write sets just the limits that it names, and a judging changes none.
+
+That a judging follows every second and every accepted write, that a lid holds the reserve alarm back for 15 minutes, and that a write to both the plant's registers and the alarms' does to the plant only what its first part would, are only tested, against a slow model. That alarms survive restarts, that older data opens, and that the largest plant keeps up at the top speed are also only tested. These claims are on each method in src/state.stet and src/alarms.stet, so a new one needs its own.
+
 **What a monitor reads**
 
 - A read gives values exactly when its unit and all of its registers exist, and the reply's body holds those values.
 - The level, the hours of reserve, the suspect flag, count and list, the last hour's boil-off, the oxygen, the supply's state, and the flag and count of vessels below their minimum all match the plant.
+- Each unit's active and unacknowledged bits, the latest event's number and every slot of the log match the alarms and their log.
 - After each second, the reserve is the level divided by that second's boil-off.
 
-The other registers are only tested. So are the frames' headers, the exception codes, and that a read sees the latest saved plant.
+The other registers are only tested, including the counts of alarms and the list of their units. So are the frames' headers, the exception codes, and that a read sees the latest saved plant.
