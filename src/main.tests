@@ -397,20 +397,27 @@ const before_alarms = embed "before_alarms/"
 test "a plant that was saved before there were alarms has none, and is judged from then on" {
   paths = before_alarms.map(((name, _)) => "data/{name}")
   files = List.filled_by(paths.size, i => (paths[i][..], before_alarms[i].1))
-  scenarios.run(
-    main,
-    settings: ["--listen", "127.0.0.1:8090", "--speed", "700"],
-    files: files,
-    () => {
-      expect inputs("a", controller, 3, 5) == [locked_out, 0, 0, 0, 3_600]
-      expect inputs("a", controller, 12, 6) == [0, 0, 0, 0, 0, 0]
-      expect inputs("a", 8, 11, 2) == [0, 0]
-      expect call("a", controller, 0x03, 4, 3) == hex("03 06 000a 00b4 0018")
+  scenarios.run(main, autostart: false, files: files, () => {
+    settings: List<Text> = ["--listen", "127.0.0.1:8090", "--speed", "700"]
 
-      wait(1.2s)
-      expect inputs("a", controller, 12, 6) == [3, 3, 3, 3, 0, 3]
-      expect inputs("a", controller, 1_003, 4) == [3_601, 255, 0, 1]
-      expect inputs("a", controller, 1_019, 4) == [4_201, 8, 2, 1]
-    },
-  )
+    // The store has to record the new types, so this first start needs room on the disk.
+    if each(false, true) {
+      set_disk_fault(:full)
+      since = checkpoint()
+      start(settings)
+      expect since.exit_codes() == [1]
+      set_disk_fault(:ok)
+    }
+
+    start(settings)
+    expect inputs("a", controller, 3, 5) == [locked_out, 0, 0, 0, 3_600]
+    expect inputs("a", controller, 12, 6) == [0, 0, 0, 0, 0, 0]
+    expect inputs("a", 8, 11, 2) == [0, 0]
+    expect call("a", controller, 0x03, 4, 3) == hex("03 06 000a 00b4 0018")
+
+    wait(1.2s)
+    expect inputs("a", controller, 12, 6) == [3, 3, 3, 3, 0, 3]
+    expect inputs("a", controller, 1_003, 4) == [3_601, 255, 0, 1]
+    expect inputs("a", controller, 1_019, 4) == [4_201, 8, 2, 1]
+  })
 }
