@@ -1,5 +1,4 @@
 // The register map: what each Modbus register means. README.md has it as tables.
-import arrays
 import ./alarms { Alarms, Device, Limit, Limits }
 import ./event_log { Change, Event, EventLog }
 import ./layout
@@ -317,13 +316,13 @@ fn write_to_alarms(edit alarms: Alarms, plant: Plant, device: Device, register: 
 fn active_bits(panel: Panel) -> Int {
   claim shows_active(panel, result)
 
-  pack_bits(arrays.map(panel.alarms, alarm => alarm.is_active()))
+  pack_bits(panel.alarms.map(alarm => alarm.is_active()))
 }
 
 fn unacknowledged_bits(panel: Panel) -> Int {
   claim shows_unacknowledged(panel, result)
 
-  pack_bits(arrays.map(panel.alarms, alarm => alarm.is_unacknowledged))
+  pack_bits(panel.alarms.map(alarm => alarm.is_unacknowledged))
 }
 
 // In the layout's order, and then the controller.
@@ -390,7 +389,9 @@ fn parse_flag(value: u16) -> Bool {
 }
 
 // The first flag is bit 0.
-fn pack_bits(flags: [Bool; max_alarms]) -> Int {
+fn pack_bits(flags: [Bool]) -> Int {
+  require flags.size == max_alarms
+
   claim 0 <= result < 64 and every bit, is_set in flags { is_bit_set(result, bit) == is_set }
 
   var bits = 0
