@@ -1,7 +1,7 @@
 # Notes
 
 ## Open questions
-None.
+- Should a gross loss be singled out while a lid is open or settling? The ticket goes by all the liquid that's lost, but an open lid alone makes that 900% of the rating, so it would accuse a sound vessel, against rule 4. Rule 4 is kept: as with hours of evidence, no second counts while the lid is open or for 15 minutes after. So a vacuum that fails then is singled out up to 20 minutes after the lid is closed. To be sooner, the controller would have to trust an estimate of the lid's share, and subtract it.
 
 ## Rules that must always hold
 1. Low room oxygen closes the supply, and no nitrogen is drawn while it's closed.
@@ -14,6 +14,8 @@ None.
 8. A raised alarm stays unacknowledged until a client acknowledges that very alarm.
 9. Every raising, clearing and acknowledging is logged exactly once, with no gap in the numbers.
 10. Alarms, acknowledgements and limits never move a valve or end a lockout.
+11. A gross loss, which is over 500% of the rating for 300 seconds running, is singled out at once, even during a fill or a lockout. Only rule 4 ever delays that.
+12. Singling a vessel out never moves a valve.
 
 ## Other rules
 - The protocol is Modbus TCP, and anyone who can connect may reset a lockout.
@@ -31,7 +33,9 @@ None.
 - A vessel that's less than a tenth of the way to being due is topped up only on request.
 - An open lid doesn't stop a fill. It adds eight times the rated boil-off, which fades over ten minutes once it's closed, and the reserve reflects that.
 - During a fill, the reserve is how long the vessel would last if the fill stopped now.
-- Hours of evidence follow one another without overlapping, and each one's average is rounded down to a whole percent. So a leak that begins partway through one can take four hours to be singled out, and a repair two to clear it.
+- Hours of evidence follow one another without overlapping, and each one's average is rounded down to a whole percent. So a leak of up to 500% that begins partway through one can take four hours to be singled out, and a repair two to clear it.
+- A lid pauses the count towards a gross loss, and doesn't start it again. A second at or under 500% does, even while the lid is open or settling.
+- A vessel that was singled out for a gross loss stays suspect when it runs dry. One that runs dry before the 300th second isn't singled out for it.
 - A branch counts as cold while it and the trunk each need at most a tenth of their own full chill. An idle pipe is 63% warm again after 45 minutes.
 - Gas rounds the oxygen down to a whole part per billion each second. So with the fans off, a trace of boil-off in a large room lowers it faster than it really would, by up to 0.009 percentage points a day.
 - A vessel that regains its minimum waits while any other is low. Its branch warms meanwhile, and is chilled again if it falls back.
