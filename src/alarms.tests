@@ -67,8 +67,8 @@ test "a lid can keep the reserve alarm active, but can't raise it" {
   monitor.run_until(5_400)
   monitor.set(8, 0, [1])
   monitor.run_until(5_900)
-  expect monitor.inputs(8, 11, 2) == [32, 32]
-  expect monitor.log() == [(1, 4_800, 8, 5, 1, 660)]
+  expect monitor.inputs(8, 11, 2) == [48, 48]
+  expect monitor.log() == [(1, 4_800, 8, 5, 1, 660), (2, 5_100, 8, 4, 1, 651)]
 }
 
 fn hall_with(addresses: [Int]) -> Layout {
@@ -96,7 +96,7 @@ test "a vessel that runs dry while it waits for air raises each of its alarms in
   expect monitor.log() == [
     (1, 3_600, 255, 1, 1, 1_960),
     (2, 3_601, 1, 5, 1, 498),
-    (3, 14_400, 1, 4, 1, 311),
+    (3, 3_900, 1, 4, 1, 493),
     (4, 23_689, 1, 0, 1, 149),
     (5, 32_329, 1, 1, 1, 0),
   ]
@@ -182,6 +182,121 @@ test "the list has room for every unit of the largest plant, in the layout's ord
   expect monitor.inputs(255, 500, 124) + monitor.inputs(255, 624, 124) == addresses + [255]
   expect monitor.log().map(entry => entry.2) == addresses + [255, 255]
   expect monitor.inputs(255, 14, 2) == [249, 249]
+}
+
+// ## A gross loss
+
+// Each change is a time and the vessel's heat leak from then on.
+fn Monitor.leak(edit self, unit: Int, changes: [(Int, Int)]) {
+  for (clock, percent) in changes {
+    @run_until(clock)
+    @set(unit, 1, [percent])
+  }
+}
+
+test "a lost vacuum is singled out in five minutes, even in a lockout" {
+  var monitor = after_an_hour()
+  is_locked_out = each(false, true)
+  if is_locked_out { monitor.set(255, 2, [100]) }
+  earlier = monitor.log()
+  monitor.set(3, 1, [2_000])
+  monitor.run_until(3_899)
+  expect monitor.inputs(3, 7) == [0]
+  monitor.run_until(3_900)
+  expect monitor.inputs(3, 6, 2) + monitor.inputs(3, 11, 2) == [100, 1, 16, 16]
+  expect monitor.inputs(255, 1) == [1]
+  expect monitor.inputs(255, 200, 9) == [3, 0, 0, 0, 0, 0, 0, 0, 0]
+  expect monitor.log() == earlier + [(if is_locked_out { 3 } else { 1 }, 3_900, 3, 4, 1, 2_986)]
+}
+
+test "exactly 500% isn't gross, and still takes three hours" {
+  var monitor = after_an_hour()
+  monitor.set(1, 1, [500])
+  monitor.set(2, 1, [501])
+  monitor.run_until(18_000)
+  expect monitor.log() == [(1, 3_900, 2, 4, 1, 1_994), (2, 14_400, 1, 4, 1, 1_953)]
+}
+
+test "one second at 500% starts the count again" {
+  var monitor = Monitor()
+  monitor.leak(3, [(3_600, 2_000), (3_899, 500), (3_900, 2_000)])
+  monitor.run_until(7_200)
+  expect monitor.log() == [(1, 4_200, 3, 4, 1, 2_978)]
+}
+
+test "the hour that a gross loss was in clears the vessel, if it's within the limit" {
+  var monitor = Monitor()
+  monitor.leak(3, [(3_600, 600), (3_900, 100)])
+  monitor.run_until(7_199)
+  expect monitor.inputs(3, 6, 2) == [100, 1]
+  monitor.run_until(7_200)
+  expect monitor.inputs(3, 6, 2) == [141, 0]
+  monitor.run_until(10_800)
+  expect monitor.log() == [(1, 3_900, 3, 4, 1, 2_992), (2, 7_499, 3, 4, 2, 2_987)]
+}
+
+test "an hour within the limit doesn't clear a vessel whose loss is gross as it ends" {
+  var monitor = Monitor()
+  monitor.leak(3, [(6_840, 501)])
+  monitor.run_until(7_139)
+  expect monitor.inputs(3, 7) == [0]
+  monitor.run_until(7_140)
+  expect monitor.inputs(3, 7) == [1]
+  monitor.run_until(7_200)
+  expect monitor.inputs(3, 6, 2) == [140, 1]
+  monitor.set(3, 1, [100])
+  monitor.run_until(10_799)
+  expect monitor.inputs(3, 6, 2) == [140, 1]
+  monitor.run_until(10_800)
+  expect monitor.inputs(3, 6, 2) == [100, 0]
+}
+
+test "a fill doesn't hide a gross loss, though the level is rising" {
+  vessel = VesselRating {
+    address: 1,
+    capacity_litres: 200,
+    minimum_litres: 60,
+    boil_off_ml_per_day: 7_000,
+  }
+
+  var monitor = Monitor(Layout {
+    supply_litres_per_minute: 1,
+    branches: [Branch { chill_litres: 4, vessels: [vessel] }],
+  })
+
+  monitor.run_until(172_800)
+  monitor.set(1, 2, [1])
+  monitor.run_until(174_900)
+  expect monitor.inputs(1, 0) + monitor.inputs(1, 9) == [1_898, 3]
+  monitor.set(1, 1, [1_000])
+  monitor.run_until(175_199)
+  expect monitor.inputs(1, 7) == [0]
+  monitor.run_until(175_200)
+  expect monitor.inputs(1, 0) + monitor.inputs(1, 7) + monitor.inputs(1, 9) == [1_945, 1, 3]
+  expect monitor.log() == [(1, 175_200, 1, 4, 1, 1_945)]
+}
+
+test "an open lid isn't a gross loss, even on top of a leak that nearly is" {
+  var monitor = after_an_hour()
+  monitor.set(3, 0, [1, each(100, 500)])
+  monitor.run_until(each(3_600, 5_400))
+  monitor.set(3, 0, [0])
+  monitor.run_until(9_000)
+  expect monitor.log().filter(entry => entry.3 == 4) == []
+}
+
+test "a lid pauses the count, unless the loss drops meanwhile" {
+  var monitor = Monitor()
+  monitor.leak(3, [(3_600, 2_000)])
+  monitor.run_until(3_800)
+  monitor.set(3, 0, [1])
+  monitor.run_until(3_860)
+  monitor.set(3, 0, [0])
+  does_drop = each(false, true)
+  if does_drop { monitor.leak(3, [(4_700, 500), (4_701, 2_000)]) }
+  monitor.run_until(7_200)
+  expect monitor.log().map(entry => (entry.1, entry.3))
+    == [(if does_drop { 5_060 } else { 4_860 }, 4)]
 }
 
 // ## Any session, against the model

@@ -1,10 +1,14 @@
 // Judges a vessel's insulation from how fast it loses liquid while its lid is closed.
 import server/store
-import ./units { hour }
+import ./units { hour, minute }
 
 // Insulation is suspect once this many hours of evidence in a row have averaged over the limit.
 pub const limit_percent = 150
 const hours_to_suspect = 3
+
+// A loss is gross once it has been over this in every second for this long, and is suspect at once.
+pub const gross_percent = 500
+pub const gross_time = 5 * minute
 
 type Seconds = Int where 0 <= it < hour
 type BadHours = Int where 0 <= it <= hours_to_suspect
@@ -22,6 +26,9 @@ pub Evidence is store.Row
 pub fn Evidence.new() -> Evidence { Evidence {} }
 
 pub fn Evidence.is_suspect(self) -> Bool { @bad_hours == hours_to_suspect }
+
+// As if it had had its bad hours. The hour that's being gathered carries on.
+pub fn Evidence.singled_out(self) -> Evidence { Evidence { ..self, bad_hours: hours_to_suspect } }
 
 // Nothing counts against the vessel, even in the unfinished hour.
 pub spec fn Evidence.is_clean(self) -> Bool {

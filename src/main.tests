@@ -328,7 +328,7 @@ test "a server that's killed along the way logs just what it would have anyway" 
     expect inputs("monitor", controller, 500, 3) == [1, 255, 0]
     expect inputs("monitor", controller, 1_000, 8) == [0, 1, 0, 3_600, 255, 1, 1, 1_960]
     expect inputs("monitor", controller, 1_008, 8) == [0, 2, 0, 3_601, 1, 5, 1, 498]
-    expect inputs("monitor", controller, 1_016, 8) == [0, 3, 0, 14_400, 1, 4, 1, 311]
+    expect inputs("monitor", controller, 1_016, 8) == [0, 3, 0, 3_900, 1, 4, 1, 493]
     expect inputs("monitor", controller, 1_024, 8) == [0, 4, 0, 23_689, 1, 0, 1, 149]
     expect inputs("monitor", controller, 1_032, 8) == [0, 5, 0, 32_329, 1, 1, 1, 0]
   })

@@ -17,6 +17,7 @@ const request_wait_time = 15 * minute
 type WaitTime = Int where 0 <= it <= request_wait_time
 type FadeTime = Int where 0 <= it <= lid_fade_time
 type SettleTime = Int where 0 <= it <= lid_settle_time
+type GrossTime = Int where 0 <= it <= insulation.gross_time
 
 // The heat that gets through the walls, as a percentage of what sound insulation lets through.
 pub type HeatLeak = Int where 100 <= it <= 5_000
@@ -43,6 +44,7 @@ pub type Vessel {
   settling: SettleTime = 0,  // the seconds until boil-off counts as evidence again
   latest_loss: Volume,       // the boil-off in the last second that left any liquid
   pub readonly evidence: Evidence = Evidence(),
+  pub readonly gross_seconds: GrossTime = 0,  // counted towards a gross loss
 }
   // A vessel is never overfilled.
   claim @level <= @rating.capacity()
@@ -50,6 +52,9 @@ pub type Vessel {
 
   // The heat from a lid is always gone before boil-off counts again.
   claim @lid_heat <= @settling and (not @is_lid_open or @settling == lid_settle_time)
+
+  // A vessel whose loss is gross is suspect, whatever its hours of evidence say.
+  claim @gross_seconds < 300 or @evidence.is_suspect()
 
   // Whatever is done with its lid, a vessel with sound insulation is never singled out.
   claim every method {
@@ -129,7 +134,9 @@ pub fn Vessel.tick(edit self, inflow: Volume) -> Volume {
 
   // Nothing but a lid can hide a loss that's over the limit, and running dry clears no vessel.
   claim @evidence
-    == if is_settled and (percent_lost > 150 or @level > 0) {
+    == if is_settled and @gross_seconds == 300 {
+      (old @evidence).with_second(percent_lost).singled_out()
+    } else if is_settled and (percent_lost > 150 or @level > 0) {
       (old @evidence).with_second(percent_lost)
     } else {
       old @evidence
@@ -150,6 +157,15 @@ pub fn Vessel.tick(edit self, inflow: Volume) -> Volume {
   percent = (loss * 100).ceil_div(@rating.boil_off())
   if @is_settled() and (not is_dry or percent > insulation.limit_percent) {
     @evidence = @evidence.with_second(percent)
+  }
+
+  // A lid alone would pass for a gross loss, so it pauses the count. This follows the hour's
+  // verdict, which mustn't clear a vessel whose loss is gross.
+  if percent <= insulation.gross_percent {
+    @gross_seconds = 0
+  } else if @is_settled() {
+    @gross_seconds = min(@gross_seconds + 1, insulation.gross_time)
+    if @gross_seconds == insulation.gross_time { @evidence = @evidence.singled_out() }
   }
 
   if not @is_lid_open {

@@ -53,12 +53,15 @@ test "a heat leak speeds up the boil-off" {
   expect vessel.seconds_until(0) == 40 * hour
 }
 
-test "failing insulation is singled out after three hours, and cleared by one good hour" {
+test "failing insulation is singled out in three hours or five minutes, and a good hour clears it" {
   var vessel = sample()
-  vessel.apply(:set_heat_leak(each(151, 5_000)))
-  vessel.stand(3 * hour - 1)
+  (percent, seconds) = each((151, 3 * hour), (500, 3 * hour), (501, 300), (5_000, 300))
+  vessel.apply(:set_heat_leak(percent))
+  vessel.stand(seconds - 1)
   expect not vessel.evidence.is_suspect()
   vessel.stand(1)
+  expect vessel.evidence.is_suspect()
+  vessel.stand(3 * hour - seconds)
   expect vessel.evidence.is_suspect()
   expect vessel.evidence.last_hour_percent == vessel.heat_leak
 
