@@ -25,7 +25,7 @@
 - An open lid or a dry vessel is no reason to suspect insulation. Each has an alarm of its own.
 - Within a second, valves draw in the layout's order. Whether one is throttled depends on the warmth that those before it have left in its pipe.
 - A new plant has full vessels, a warm pipe and fresh air.
-- Simulated time stands still while the server is down or can't save. Reads then show the last saved plant, so a monitor should watch the controller's clock. It can restart on a full disk, but exits with 1 if it starts on one that can't sync. It also exits with 1, and loses nothing, if the disk is full when it first opens data from before there were alarms.
+- Simulated time stands still while the server is down or can't save. Reads then show the last saved plant, so a monitor should watch the controller's clock. It can restart on a full disk, but exits with 1 if it starts on one that can't sync. It also exits with 1, and loses nothing, if the disk is full when it first opens data from before there were alarms or gross losses.
 - A saved plant is never replaced. Starting it with a different `--layout` exits with 2, and starting it with none uses the saved one.
 - A write of several registers happens whole or not at all, and is confirmed once it's on disk. After exception 4 or no reply, it may or may not have happened.
 - A connection is closed after a header that isn't Modbus, or an hour of silence.
@@ -42,6 +42,6 @@
 - At or under the floor, any warmth at all stops a fill, even on a branch that counts as cold. If boil-off holds the oxygen there, a vessel below its minimum can run dry without a lockout, though it raises its alarms.
 - A write's registers take effect in order. So an acknowledgement in the same write as a spill is logged with the oxygen after the spill, and no write can acknowledge an alarm that its own judging raises.
 - Starting the server judges nothing. A new plant, or one saved before there were alarms, is first judged after its next second or write, and a lid or a fill is timed from then.
-- A build from before there were alarms refuses data that has them, so going back to one takes a backup.
+- A build from before there were alarms or gross losses refuses this build's data, so going back to one takes a backup.
 - An alarm that clears and is raised again before it's acknowledged logs each raising, and one acknowledgement covers them all.
 - The log drops its oldest event even if no monitor has read it, or its alarm is unacknowledged. An event's slot goes by its whole number, even once the number's registers have rolled over.

@@ -421,3 +421,55 @@ test "a plant that was saved before there were alarms has none, and is judged fr
     expect inputs("a", controller, 1_019, 4) == [4_201, 8, 2, 1]
   })
 }
+
+// ## A gross loss
+
+test "a restart neither loses the count towards a gross loss nor adds to it" {
+  with_server(speed: 3_600, () => {
+    wait(1.2s)
+    expect set("drill", 3, 1, 2_000)
+    kill()
+    start(["--listen", "127.0.0.1:8090", "--speed", "150"])
+    wait(1.2s)
+    expect input("before", controller, 7) == 3_750
+
+    if each(true, false) { kill() } else { power_loss() }
+    wait(10m)
+    start(["--listen", "127.0.0.1:8090", "--speed", "150"])
+    expect input("after", controller, 7) == 3_750 and input("after", 3, 7) == 0
+    wait(1.2s)
+    expect inputs("after", 3, 6, 2) + inputs("after", 3, 11, 2) == [100, 1, 16, 16]
+    expect input("after", controller, 1) == 1 and inputs("after", controller, 200, 3) == [3, 0, 0]
+    expect inputs("after", controller, 16, 2) == [0, 1]
+    expect inputs("after", controller, 1_000, 8) == [0, 1, 0, 3_900, 3, 4, 1, 2_986]
+  })
+}
+
+// A build that kept no such count saved this at 11000. Vessel 4 had had three bad hours, and vessel
+// 3's heat leak had been 2000 for 200 seconds.
+const before_gross_loss = embed "before_gross_loss/"
+
+test "a plant that was saved with no count keeps its suspects, and is counted from then on" {
+  paths = before_gross_loss.map(((name, _)) => "data/{name}")
+  files = List.filled_by(paths.size, i => (paths[i][..], before_gross_loss[i].1))
+  scenarios.run(main, autostart: false, files: files, () => {
+    settings: List<Text> = ["--listen", "127.0.0.1:8090", "--speed", "700"]
+    if each(false, true) {
+      set_disk_fault(:full)
+      since = checkpoint()
+      start(settings)
+      expect since.exit_codes() == [1]
+      set_disk_fault(:ok)
+    }
+
+    start(settings)
+    expect input("a", controller, 7) == 11_000
+    expect inputs("a", controller, 200, 3) == [4, 0, 0]
+
+    wait(1.2s)
+    expect inputs("a", controller, 200, 3) == [3, 4, 0]
+    expect inputs("a", controller, 16, 2) == [0, 2]
+    expect inputs("a", controller, 1_000, 8) == [0, 1, 0, 10_800, 4, 4, 1, 1_181]
+    expect inputs("a", controller, 1_008, 8) == [0, 2, 0, 11_300, 3, 4, 1, 2_971]
+  })
+}
