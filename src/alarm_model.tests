@@ -1,6 +1,7 @@
 // A slow model of the alarms, written from their rules alone. It watches a plant of its own, which
 // never hears of an acknowledgement or a limit.
 import ./alarms { Alarms }
+import ./insulation_model { InsulationModel }
 import ./modbus { Bank, Read, Write }
 import ./monitor { Entry }
 import ./plant { Plant }
@@ -16,6 +17,7 @@ pub data Model {
   last_held: Map<Key, Int> = Map(),
   unbroken_from: Map<Key, Int> = Map(),
   lid_last_open: Map<Int, Int> = Map(),
+  insulation: Map<Int, InsulationModel> = Map(),
 }
 
 pub fn Model.register(self, unit: Int, bank: Bank, register: Int) -> Int {
@@ -24,10 +26,27 @@ pub fn Model.register(self, unit: Int, bank: Bank, register: Int) -> Int {
 
 pub fn Model.run_for(edit self, seconds: Int) {
   for _ in 0..seconds {
+    levels = @plant.vessels.map(vessel => vessel.level)
+    began = @plant.seconds
     @plant.run_for(1)
+    for index, vessel in @plant.vessels {
+      unit = Int(vessel.rating.address)
+      lost = levels[index] + vessel.inflow - vessel.level
+      is_disturbed = @is_disturbed(unit, began)
+      edit judged = @insulation.get_or_insert(unit, InsulationModel {})
+      judged.observe(lost, vessel.rating.boil_off(), vessel.level == 0, is_disturbed)
+    }
+
     @judge()
   }
 }
+
+fn Model.is_disturbed(self, unit: Int, now: Int) -> Bool {
+  @lid_last_open.get(unit) is some(then) and now < then + 900
+}
+
+// The vessel's inputs 6 and 7.
+pub fn Model.verdict(self, unit: Int) -> List<Int> { @insulation.get(unit)?.inputs() else [0, 0] }
 
 // The write has to be one that's accepted.
 pub fn Model.set(edit self, unit: Int, first: Int, values: [Int]) {
@@ -67,7 +86,7 @@ fn Model.judge(edit self) {
     unit = Int(vessel.rating.address)
     is_open = @register(unit, :holding, 0) == 1
     if is_open { @lid_last_open[unit] = now }
-    is_disturbed = @lid_last_open.get(unit) is some(then) and now < then + 900
+    is_disturbed = @is_disturbed(unit, now)
     is_reserve_active = @bits(unit, until: 2) >= 32
     is_reserve_short = @register(unit, :input, 4) < 10 * @limits[2]
     lid_time = @unbroken_time((unit, 2), is_open)
@@ -77,7 +96,7 @@ fn Model.judge(edit self) {
       vessel.level == 0,
       lid_time >= 60 * @limits[0],
       fill_time >= 60 * @limits[1],
-      @register(unit, :input, 7) == 1,
+      @verdict(unit)[1] == 1,
       is_reserve_short and (is_reserve_active or not is_disturbed),
     ])
   }

@@ -344,6 +344,8 @@ fn expect_agreement(monitor: Monitor, model: Model) {
   expect monitor.counter(16) == model.log.size
   for slot, entry in model.log { expect monitor.entry_at(1_000 + 8 * slot) == entry }
 
+  for unit in [7, 2] { expect monitor.inputs(unit, 6, 2) == model.verdict(unit) }
+
   var listed = List<Int>(), counts: List<Int> = [0, 0]
   for unit in [7, 2, 255] {
     bits: List<Int> = [model.bits(unit, until: 2), model.bits(unit, until: 3)]
@@ -384,6 +386,31 @@ test "the alarms follow the model, and the plant does just what it would without
     expect_agreement(monitor, model)
 
     model.run_for(waits[step.wait])
+    monitor.run_until(model.plant.seconds)
+    expect_agreement(monitor, model)
+  }
+}
+
+// Those sessions seldom leave a lid alone for long, or come near 500%.
+data Spell { heat_leak: Pick, length: Pick, mishap: Pick }
+
+test "leaks that come and go are judged as the model says, through lids, fills and running dry" (
+  spells: [Spell; 16],
+) {
+  set_time_limit(120s)
+  var monitor = Monitor(small_vessels())
+  var model = Model { plant: monitor.state.plant }
+  for spell in spells {
+    var writes: List<(Int, Int, Int)> = [(2, 1, [501, 100, 500, 5_000, 100, 600][spell.heat_leak])]
+    if spell.mishap == 3 { writes.push((2, 2, 1)) }
+    if spell.mishap == 4 { writes.append([(2, 0, 1), (2, 0, 0)]) }
+    if spell.mishap == 5 { writes.push((255, 2, 100)) }
+    for (unit, register, value) in writes {
+      monitor.set(unit, register, [value])
+      model.set(unit, register, [value])
+    }
+
+    model.run_for([1, 150, 299, 300, 1_000, 3_200][spell.length])
     monitor.run_until(model.plant.seconds)
     expect_agreement(monitor, model)
   }
