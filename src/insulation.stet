@@ -28,7 +28,12 @@ pub fn Evidence.new() -> Evidence { Evidence {} }
 pub fn Evidence.is_suspect(self) -> Bool { @bad_hours == hours_to_suspect }
 
 // As if it had had its bad hours. The hour that's being gathered carries on.
-pub fn Evidence.singled_out(self) -> Evidence { Evidence { ..self, bad_hours: hours_to_suspect } }
+pub fn Evidence.singled_out(self) -> Evidence {
+  claim result.is_suspect() and result.last_hour_percent == @last_hour_percent
+  claim result.seconds == @seconds and result.percent_sum == @percent_sum
+
+  Evidence { ..self, bad_hours: hours_to_suspect }
+}
 
 // Nothing counts against the vessel, even in the unfinished hour.
 pub spec fn Evidence.is_clean(self) -> Bool {

@@ -67,6 +67,7 @@ pub fn Plant.run_for(edit self, seconds: Size) {
   claim every index, vessel in old @vessels {
     @vessels[index].heat_leak == vessel.heat_leak
       and (not vessel.is_lid_open or @vessels[index].evidence == vessel.evidence)
+      and (not vessel.is_lid_open or @vessels[index].gross_seconds <= vessel.gross_seconds)
   }
 
   for _ in 0..seconds {
@@ -86,6 +87,9 @@ fn Plant.tick(edit self) {
   spec sharing = before.sharing(before.next_valves(), before.chilling_limit())
 
   claim @vessels.size == before.vessels.size
+
+  // Every vessel's loss is counted in every second, even during a fill or a lockout.
+  claim every index, vessel in before.vessels { @vessels[index].has_counted_second(vessel) }
 
   // During a lockout, no nitrogen is drawn and none reaches a vessel.
   claim if before.room.is_locked_out() {

@@ -90,6 +90,7 @@ pub fn write(edit plant: Plant, edit alarms: Alarms, unit: u8, request: Write) {
   claim plant.vessels.size == old plant.vessels.size
   claim every index, vessel in old plant.vessels {
     plant.vessels[index].evidence == vessel.evidence
+      and plant.vessels[index].gross_seconds == vessel.gross_seconds
       and (plant.vessels[index].heat_leak == vessel.heat_leak
         or (unit == vessel.rating.address
           and request.values.get(1 - request.first) == plant.vessels[index].heat_leak))

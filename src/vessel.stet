@@ -96,11 +96,20 @@ pub spec fn Vessel.differs_only_in_demand(self, other: Vessel) -> Bool {
   identical(self, Vessel { ..other, demand: @demand })
 }
 
+// A second's loss that's over 500% adds one to the count, unless a lid pauses it, and any other
+// starts it again.
+pub spec fn Vessel.has_counted_second(self, earlier: Vessel) -> Bool {
+  lost = earlier.level + @inflow - @level
+  if lost <= 5 * earlier.rating.boil_off() { return @gross_seconds == 0 }
+  @gross_seconds == min(earlier.gross_seconds + (if earlier.settling == 0 { 1 } else { 0 }), 300)
+}
+
 // How long the level would take to fall to `mark`, at its present boil-off and with no fill.
 pub fn Vessel.seconds_until(self, mark: Volume) -> Int { max(@level - mark, 0) / @latest_loss }
 
 pub fn Vessel.apply(edit self, command: VesselCommand) {
   claim @evidence == old @evidence and @level == old @level
+  claim @gross_seconds == old @gross_seconds
 
   match command {
     // Asking again mustn't restart the wait, or a client that asks at every poll would starve.
@@ -142,6 +151,16 @@ pub fn Vessel.tick(edit self, inflow: Volume) -> Volume {
       old @evidence
     }
 
+  claim @has_counted_second(old self)
+
+  // Neither a lid nor a fill ever makes a slighter leak count as gross.
+  claim if @gross_seconds > old @gross_seconds { @heat_leak > 500 and not @is_lid_open }
+
+  // No fill hides a gross leak from the count, while the vessel has liquid to lose.
+  claim if is_settled and @heat_leak > 500 and @level > 0 {
+    @gross_seconds > old @gross_seconds or @evidence.is_suspect()
+  }
+
   @inflow = inflow
   @level += inflow
   if @level == @rating.capacity() { @demand = :idle }
@@ -155,7 +174,8 @@ pub fn Vessel.tick(edit self, inflow: Volume) -> Volume {
   is_dry = @level == 0
   if not is_dry { @latest_loss = loss }
   percent = (loss * 100).ceil_div(@rating.boil_off())
-  if @is_settled() and (not is_dry or percent > insulation.limit_percent) {
+  is_evidence = @is_settled()
+  if is_evidence and (not is_dry or percent > insulation.limit_percent) {
     @evidence = @evidence.with_second(percent)
   }
 
@@ -163,7 +183,7 @@ pub fn Vessel.tick(edit self, inflow: Volume) -> Volume {
   // verdict, which mustn't clear a vessel whose loss is gross.
   if percent <= insulation.gross_percent {
     @gross_seconds = 0
-  } else if @is_settled() {
+  } else if is_evidence {
     @gross_seconds = min(@gross_seconds + 1, insulation.gross_time)
     if @gross_seconds == insulation.gross_time { @evidence = @evidence.singled_out() }
   }

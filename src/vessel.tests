@@ -102,3 +102,23 @@ test "running dry doesn't clear a vessel" {
   expect vessel.level == 0
   expect vessel.evidence.is_suspect()
 }
+
+test "a gross loss isn't singled out if the vessel is dry before its 300th second" {
+  var vessel = sample()
+  seconds = each(299, 300)
+  while vessel.level > seconds * 1_000_000 { vessel.stand(1) }
+  vessel.apply(:set_heat_leak(1_000))
+  vessel.stand(2 * hour)
+  expect vessel.level == 0 and vessel.gross_seconds == 0
+  expect vessel.evidence.is_suspect() == (seconds == 300)
+}
+
+test "a dry vessel's loss is whatever it's filled with" {
+  var vessel = sample()
+  vessel.stand(251 * hour)
+  vessel.apply(:set_heat_leak(5_000))
+  inflow = each(0, 500_000, 500_001)
+  for _ in 0..300 { _ = vessel.tick(inflow) }
+  expect vessel.level == 0
+  expect vessel.evidence.is_suspect() == (inflow > 500_000)
+}
