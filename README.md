@@ -64,6 +64,8 @@ Over 60 days, the default plant spends 180 litres on chilling, where filling eac
 
 Insulation is suspect after three hours of evidence in a row that each average over 150% of the rated boil-off, and one hour within that limit clears it. Nothing is evidence while the lid is open or for 15 minutes after. Fills are metered, so they hide nothing. A dry vessel gives evidence only while it boils off a fill at over that limit.
 
+A vessel's loss is *gross* once the liquid that it really lost has been over 500% of its rating for 300 seconds, and one second at or under that starts the count again. The vessel is then suspect at once, as if it had had three bad hours. The hours carry on as before, but none clears it while its loss is gross. A second with the lid open or settling doesn't add to the count, so a lid can put this off until 20 minutes after it's closed. The count is saved with the plant.
+
 ## Alarms
 
 | Unit | Bit | Condition |
@@ -206,8 +208,10 @@ How fast vessels boil off, the pipe warms and the air clears is only tested, and
 - The only boil-off that's counted as evidence is what came through the walls, and nothing is counted while a lid is open. An accepted write of 1 to a lid's register opens it.
 - A vessel's heat leak changes only by a write to its own register for that. One whose heat leak has never been over 150% is never flagged, counted or listed as suspect, whatever is done with its lid.
 - Once the heat from a lid has settled, every second's boil-off that's over 150% is evidence, even during a fill. Four hours of that, with no better evidence between, always single a vessel out.
+- In every second, even during a fill or a lockout, a vessel's loss of over 500% adds one to its count, unless a lid pauses that, and any other loss starts it again. A vessel whose count has reached 300 is suspect, and stays so while the count does. The count grows only while the heat leak is over 500%, and no write changes it.
+- The code that simulates a second never asks whether a vessel is suspect. Given the same group, the same valves open whatever the evidence and the counts are.
 
-That three whole hours are needed and are enough, that one clears a vessel, and that a lid takes 15 minutes to settle are only tested.
+That three whole hours are needed for a slighter leak and are enough, that one clears a vessel, and that a lid takes 15 minutes to settle are only tested. So are that evidence and counts make no difference to who joins the group, that the count survives restarts, and that older data starts it from 0.
 
 **Alarms and the log**
 

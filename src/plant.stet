@@ -1,6 +1,7 @@
 // The whole simulated installation.
 import server/store
 import ./grouping
+import ./insulation
 import ./layout { Address, Layout, max_address }
 import ./pipe { Pipe }
 import ./room { Room, RoomCommand }
@@ -90,6 +91,9 @@ fn Plant.tick(edit self) {
 
   // Every vessel's loss is counted in every second, even during a fill or a lockout.
   claim every index, vessel in before.vessels { @vessels[index].has_counted_second(vessel) }
+
+  // Nothing that moves a valve asks whether a vessel is suspect.
+  claim never uses insulation.Evidence.is_suspect
 
   // During a lockout, no nitrogen is drawn and none reaches a vessel.
   claim if before.room.is_locked_out() {

@@ -65,3 +65,13 @@ fn branch_to_chill(vessels: [Vessel], pipe: Pipe) -> Size? {
 
   coldest
 }
+
+// Singling a vessel out never moves a valve.
+pub proof fn evidence_is_ignored(a: [Vessel], b: [Vessel], pipe: Pipe, supply: Supply) {
+  require a.size == b.size
+  require every index, vessel in a { vessel.differs_only_in_evidence(b[index]) }
+
+  claim if decide(a, pipe, supply) returns for_a and decide(b, pipe, supply) returns for_b {
+    for_a == for_b
+  }
+}

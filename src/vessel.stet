@@ -96,6 +96,10 @@ pub spec fn Vessel.differs_only_in_demand(self, other: Vessel) -> Bool {
   identical(self, Vessel { ..other, demand: @demand })
 }
 
+pub spec fn Vessel.differs_only_in_evidence(self, other: Vessel) -> Bool {
+  identical(self, Vessel { ..other, evidence: @evidence, gross_seconds: @gross_seconds })
+}
+
 // A second's loss that's over 500% adds one to the count, unless a lid pauses it, and any other
 // starts it again.
 pub spec fn Vessel.has_counted_second(self, earlier: Vessel) -> Bool {

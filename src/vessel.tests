@@ -1,3 +1,7 @@
+import ./grouping
+import ./layout
+import ./pipe { Pipe }
+import ./valves
 import ./units { hour, litre }
 
 // It loses a tenth of a millilitre a second, which is 0.36 litres an hour.
@@ -121,4 +125,43 @@ test "a dry vessel's loss is whatever it's filled with" {
   for _ in 0..300 { _ = vessel.tick(inflow) }
   expect vessel.level == 0
   expect vessel.evidence.is_suspect() == (inflow > 500_000)
+}
+
+type Percent = Int where 20 <= it <= 100
+
+// Each is one of the default plant's first six vessels.
+data Standing { percent_full: Percent, demand: Demand, heat_leak: HeatLeak, is_gross: Bool }
+
+test "suspect vessels are grouped, served and filled just as they would be if they weren't" (
+  standings: [Standing; 6],
+  chilled: Volume,
+) {
+  chosen = layout.standard()
+  var pipe = Pipe(chosen), trusted = List<Vessel>(), accused = List<Vessel>()
+  _ = pipe.carry(0, chilled)
+  for index, standing in standings {
+    full = Vessel(chosen.branches[index / 3].vessels[index % 3], index / 3)
+    level = full.level * standing.percent_full / 100
+    vessel = Vessel { ..full, level, demand: standing.demand, heat_leak: standing.heat_leak }
+    trusted.push(vessel)
+    accused.push(
+      if standing.is_gross {
+        Vessel { ..vessel, evidence: vessel.evidence.singled_out(), gross_seconds: 300 }
+      } else {
+        vessel
+      }
+    )
+  }
+
+  for _ in 0..10 {
+    grouping.extend_group(edit trusted, pipe)
+    grouping.extend_group(edit accused, pipe)
+    is_open = valves.decide(trusted, pipe, :open)
+    expect valves.decide(accused, pipe, :open) == is_open
+    for index in 0..standings.size {
+      inflow = if is_open[index] { min(litre, trusted[index].headroom()) } else { 0 }
+      expect accused[index].tick(inflow) == trusted[index].tick(inflow)
+      expect accused[index].demand == trusted[index].demand
+    }
+  }
 }
