@@ -35,7 +35,7 @@
 - During a fill, the reserve is how long the vessel would last if the fill stopped now.
 - Hours of evidence follow one another without overlapping, and each one's average is rounded down to a whole percent. So a leak of up to 500% that begins partway through one can take four hours to be singled out, and a repair two to clear it.
 - A lid pauses the count towards a gross loss, and doesn't start it again. A second at or under 500% does, even while the lid is open or settling.
-- A vessel that was singled out for a gross loss stays suspect when it runs dry. One that runs dry before the 300th second isn't singled out for it.
+- A vessel that was singled out for a gross loss stays suspect when it runs dry. One that runs dry before the 300th second isn't singled out for it, unless it goes on boiling off a fill at over 500%.
 - A branch counts as cold while it and the trunk each need at most a tenth of their own full chill. An idle pipe is 63% warm again after 45 minutes.
 - Gas rounds the oxygen down to a whole part per billion each second. So with the fans off, a trace of boil-off in a large room lowers it faster than it really would, by up to 0.009 percentage points a day.
 - A vessel that regains its minimum waits while any other is low. Its branch warms meanwhile, and is chilled again if it falls back.
