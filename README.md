@@ -171,19 +171,23 @@ The first three settings are shown at their defaults. A pipe's chill is the liqu
 
 These hold for every layout. They're about calls that return, since only the parsing of a frame is proved never to panic. That the plant is built as its layout file says is only tested.
 
+Where a rule says what a write does, that's proved of the code that applies it to the registers. That the server really applies and saves each write that it confirms, and saves nothing of one that it refuses, is only tested.
+
 **The lockout**
 
 - Whenever oxygen is below 19.5%, the supply is locked out, and nothing else locks it out. In a second that begins in a lockout, every valve is shut, nothing is drawn and no liquid reaches a vessel.
 - No change to the saved plant ends a lockout, or draws liquid during one, unless it's a write of 1 to the reset register. That write can only come from a client's frame, and never from start-up or the passing of time. The plant always accepts a reset that's sent by itself once oxygen is back to 19.5%.
 - No change gives the saved plant another layout, or turns its clock back.
 
-The rules about the saved plant's lockout, layout and clock are also checked at every save. They know a reset by a count that's private to src/state.stet. Each method there is proved to add to it only for a reset, and a new one needs the same claim. That a lockout survives crashes and restarts, and that a refused write saves nothing, are only tested.
+The rules about the saved plant's lockout, layout and clock are also checked at every save. That a lockout survives crashes and restarts is only tested.
 
 **Fills**
 
 - Outside a lockout, the vessels that begin a second below their minimum have their valves open. Each that isn't throttled gets an equal share of the supply, less at most what it takes to chill its own pipe, or else is filled to the top. No liquid goes to a vessel that has its minimum, even while the low ones wait for air.
 - The supply is never open below 20.0% oxygen, and doesn't open again before 20.4%. A cautious supply chills no warm branch, except one with a vessel below its minimum.
 - A vessel in the group that isn't full gets liquid, or a colder pipe, in each second that its branch is cold, unless there's a lockout, a vessel is below its minimum, or its valve is throttled to nothing.
+
+These rules cover one second at a time. **It isn't proved that a fill ever finishes, or that low vessels recover, and in some plants they don't.** With many vessels low on many branches, they can stay at their minimum while the supply goes on chilling. REVIEWS.md has an example.
 
 Who joins the group, the order in which it chills its branches, how long a request waits and what grouping saves are only tested.
 
@@ -193,7 +197,7 @@ Who joins the group, the order in which it chills its branches, how long a reque
 - The limit is no lower than it has to be: one more nanolitre would leave the oxygen below the floor.
 - A valve is throttled only if its share would spend more than its part on chilling, and then all that it draws goes on that. Unless a vessel is filled to the top, a second draws exactly a part for each throttled valve, and a share for each other open one.
 
-That fills finish in a small room and how soon, that a pipe warms while its valve draws nothing, and what a throttled valve's registers read are only tested.
+That a pipe warms while its valve draws nothing, and what a throttled valve's registers read, are only tested.
 
 **Liquid and gas**
 
@@ -205,13 +209,16 @@ How fast vessels boil off, the pipe warms and the air clears is only tested, and
 
 **Lids and insulation**
 
-- The only boil-off that's counted as evidence is what came through the walls, and nothing is counted while a lid is open. An accepted write of 1 to a lid's register opens it.
-- A vessel's heat leak changes only by a write to its own register for that. One whose heat leak has never been over 150% is never flagged, counted or listed as suspect, whatever is done with its lid.
-- Once the heat from a lid has settled, every second's boil-off that's over 150% is evidence, even during a fill. Four hours of that, with no better evidence between, always single a vessel out.
-- In every second, even during a fill or a lockout, a vessel's loss of over 500% adds one to its count, unless a lid pauses that, and any other loss starts it again. A vessel whose count has reached 300 is suspect, and stays so while the count does. The count grows only while the heat leak is over 500%, and no write changes it.
-- The code that simulates a second never asks whether a vessel is suspect. Given the same group, the same valves open whatever the evidence and the counts are.
+A lid *pauses* the judging of insulation while it's open, and for 15 minutes after. It's proved that an open lid pauses it. That the pause ends on time, and that nothing else starts one, such as a fill, are only tested.
 
-That three whole hours are needed for a slighter leak and are enough, that one clears a vessel, and that a lid takes 15 minutes to settle are only tested. So are that evidence and counts make no difference to who joins the group, that the count survives restarts, and that older data starts it from 0.
+- The only boil-off that's counted as evidence is what came through the walls, and nothing is counted while a lid is open. An accepted write of 1 to a lid's register opens it.
+- A vessel's heat leak changes only by a write to its own register for that. One whose heat leak has never been over 150% is never shown as suspect, whatever is done with its lid.
+- Outside a pause, every second's boil-off that's over 150% is evidence, even during a fill. Four hours of that, with no better evidence between, always single a vessel out.
+- Outside a pause, every second's loss that's over 500% counts towards a gross loss, even during a fill or a lockout. A vessel is suspect whenever that count is at 300.
+- A second at or under 500% starts the count again, even in a pause. The count grows only while the heat leak is over 500%, and no write changes it.
+- Singling a vessel out makes no difference to which valves open for a given group. That it makes none to who joins the group is only tested.
+
+That a slighter leak takes three whole hours, and that one good hour clears a vessel, are only tested. So are that the count survives restarts, and that older data starts it from 0.
 
 **Alarms and the log**
 
@@ -221,7 +228,13 @@ That three whole hours are needed for a slighter leak and are enough, that one c
 - As time passes, the plant does exactly what it would with no alarms. A write of only acknowledgements and limits leaves it just as it was.
 - An accepted write sets just the limits that it names, and a judging changes none.
 
-That a judging follows every second and every accepted write, that a lid holds the reserve alarm back for 15 minutes, and that a write to both the plant's registers and the alarms' does to the plant only what its first part would, are only tested, against a slow model. That alarms survive restarts, that older data opens, and that the largest plant keeps up at the top speed are also only tested. These claims are on each method in src/state.stet and src/alarms.stet, so a new one needs its own.
+These are only tested:
+
+- A judging follows every second and every accepted write.
+- A lid holds the reserve alarm back for 15 minutes.
+- Acknowledging doesn't restart the time that a lid has been open or a fill has waited.
+- Adding an acknowledgement or a limit to a write makes no difference to what it does to the plant.
+- Alarms survive restarts, older data opens, and the largest plant keeps up at the top speed.
 
 **What a monitor reads**
 
@@ -231,3 +244,5 @@ That a judging follows every second and every accepted write, that a lid holds t
 - After each second, the reserve is the level divided by that second's boil-off.
 
 The other registers are only tested, including the counts of alarms and the list of their units. So are the frames' headers, the exception codes, and that a read sees the latest saved plant.
+
+The rules on resets and alarms are proved for each method in src/state.stet and src/alarms.stet in turn, so a new method there needs its own claims.
