@@ -268,6 +268,7 @@ test "over two months, grouping saves two thirds of the waste, and no vessel run
   })
 
   expect 3 * plant.vented < waste_alone
+  expect plant.delivered / litre == 3_305 and plant.vented / litre == 180
   expect not plant.room.is_locked_out()
   expect plant.suspects() == []
 }

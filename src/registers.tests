@@ -297,6 +297,122 @@ test "with the fans off, chilling stops at the floor, and boil-off still trips t
   expect inputs(plant, 255, 3) == [2]
 }
 
+// ## Holding the vessels that have regained their minimum
+
+fn rated(address: Int, capacity: Int, minimum: Int, boil_off: Int) -> layout.VesselRating {
+  layout.VesselRating {
+    address,
+    capacity_litres: capacity,
+    minimum_litres: minimum,
+    boil_off_ml_per_day: boil_off,
+  }
+}
+
+fn run_until(edit plant: Plant, clock: Int) { plant.run_for(clock - plant.seconds) }
+
+// Returns the clock at the first second when no vessel is low, unless that's after the deadline.
+fn recovery_time(edit plant: Plant, deadline: Int) -> Int? {
+  while low_vessels(plant) > 0 {
+    if plant.seconds >= deadline { return none }
+    plant.run_for(1)
+  }
+
+  plant.seconds
+}
+
+fn has_a_fill(plant: Plant) -> Bool { plant.vessels.any(vessel => vessel.demand is not :idle) }
+
+test "after a reset, low vessels on twenty branches recover for one chill of the pipe" {
+  branches = List.filled_by(20, i => layout.Branch {
+    chill_litres: 12,
+    vessels: [rated(i + 1, 200, 60, 5_000 + 300 * (i + 1))],
+  })
+
+  var plant = after_an_hour(layout.Layout { ..in_room(100), branches })
+  set(edit plant, 255, 2, [50])
+  set_every_heat_leak(edit plant, 5_000)
+  run_until(edit plant, 46_800)
+  set_every_heat_leak(edit plant, 100)
+  run_until(edit plant, 54_000)
+  set(edit plant, 255, 0, [1])
+  expect recovery_time(edit plant, deadline: 172_800) == 76_058
+
+  run_until(edit plant, 93_088)
+  expect has_a_fill(plant)
+  run_until(edit plant, 93_089)
+  expect not has_a_fill(plant)
+  run_until(edit plant, 172_800)
+  expect delivered_litres(plant) == 3_723 and chilling_litres(plant) == 252
+}
+
+test "in a crowded room that nobody touches, no vessel runs dry" {
+  set_time_limit(120s)
+  var branches = List.filled_by(20, i => layout.Branch {
+    chill_litres: 12,
+    vessels: [rated(i + 1, 50, 35, 3_000 + 20 * (i + 1))],
+  })
+
+  branches.push(layout.Branch { chill_litres: 40, vessels: [rated(21, 20, 4, 2_000)] })
+  var plant = Plant(layout.Layout { ..in_room(30), branches })
+  for _ in 0..1_728_000 {
+    plant.run_for(1)
+    expect plant.vessels.all(vessel => vessel.level > 0)
+  }
+
+  expect low_vessels(plant) == 0
+  expect delivered_litres(plant) == 1_062 and chilling_litres(plant) == 1_133
+}
+
+test "a held vessel keeps its level and its cold pipe, and reads as filling" {
+  branches = [lone_vessel_branch(1, chill_litres: 4), lone_vessel_branch(2, chill_litres: 40)]
+  var plant = after_an_hour(layout.Layout { ..in_room(30), branches })
+  set(edit plant, 255, 2, [15])
+  set_every_heat_leak(edit plant, 5_000)
+  run_until(edit plant, 25_200)
+  set_every_heat_leak(edit plant, 100)
+  run_until(edit plant, 28_800)
+  set(edit plant, 255, 0, [1])
+  for clock in [36_000, 39_600] {
+    run_until(edit plant, clock)
+    expect inputs(plant, 255, 4, 2) == [1, 2]
+    expect inputs(plant, 1, 0) + inputs(plant, 1, 8, 3) == [150, 0, 3, 0]
+    expect inputs(plant, 2, 9) == [2]
+  }
+
+  expect recovery_time(edit plant, deadline: 46_800) == 41_234
+  run_until(edit plant, 46_800)
+  expect chilling_litres(plant) == 56
+}
+
+test "a held vessel that leaks gets no more than its part of a tenth of the supply" {
+  var plant = after_an_hour(layout.Layout {
+    supply_litres_per_minute: 1,
+    branches: [
+      layout.Branch {
+        chill_litres: 4,
+        vessels: [rated(1, 50, 15, 3_000), rated(3, 300, 60, 10_000)],
+      },
+      layout.Branch { chill_litres: 40, vessels: [rated(2, 300, 200, 10_000)] },
+    ],
+  })
+
+  set(edit plant, 255, 2, [50])
+  for unit in [u8(1), 2] { set(edit plant, unit, 1, [5_000]) }
+  run_until(edit plant, 25_200)
+  for unit in [u8(1), 2] { set(edit plant, unit, 1, [100]) }
+  set(edit plant, 3, 2, [1])
+  run_until(edit plant, 28_800)
+  set(edit plant, 255, 0, [1])
+  run_until(edit plant, 31_200)
+  expect inputs(plant, 255, 5) == [3]
+  expect [u8(1), 2, 3].flat_map(unit => inputs(plant, unit, 0)) == [150, 1_738, 2_965]
+
+  set(edit plant, 3, 1, [5_000])
+  run_until(edit plant, 33_600)
+  expect [u8(1), 2, 3].flat_map(unit => inputs(plant, unit, 0)) == [150, 1_925, 2_846]
+  expect recovery_time(edit plant, deadline: 36_000) == 34_075
+}
+
 // ## Any session on any plant
 
 type Position = Int where 0 <= it < 3
