@@ -156,6 +156,14 @@ fn Plant.tick(edit self) {
       }
     }
 
+  // No chill is thrown away. Outside a lockout, a pipe with no warmth left never warms while it has
+  // a vessel in the group.
+  claim before.room.is_locked_out() or every vessel in before.with_newcomers() {
+    if vessel.demand is :grouped and before.pipe.chill_cost(vessel.branch) == 0 {
+      @pipe.chill_cost(vessel.branch) == 0
+    }
+  }
+
   // A cautious supply chills no warm branch, except one with a vessel below its minimum. If that
   // leaves it no branch, it doesn't chill the trunk either.
   claim if before.room.supply is :cautious {
@@ -328,12 +336,15 @@ spec fn Plant.boiled_since(self, earlier: Plant) -> Int {
   earlier.stored() + @drawn_since(earlier) - @stored()
 }
 
-// The valves that will be open in the coming second, once the group has taken in any newcomers.
-fn Plant.next_valves(self) -> List<Bool> {
+// The vessels as the coming second finds them, once the group has taken in any newcomers.
+fn Plant.with_newcomers(self) -> List<Vessel> {
   var vessels = copy @vessels
   grouping.extend_group(edit vessels, @pipe)
-  valves.decide(vessels, @pipe, @room.supply)
+  vessels
 }
+
+// The valves that will be open in that second.
+fn Plant.next_valves(self) -> List<Bool> { valves.decide(@with_newcomers(), @pipe, @room.supply) }
 
 // How a second's supply and its limit on chilling are divided among the open valves.
 spec data Sharing { plant: Plant, is_open: List<Bool>, share: Volume, part: Volume }

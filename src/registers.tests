@@ -583,3 +583,43 @@ test "in any cramped room, requested fills take one chill and leave the supply o
   for unit in [u8(1), 2, 3, 4] { expect holdings(plant, unit, 2) == [0] }
   expect chilling_litres(plant) == cramped.trunk_chill_litres + cramped.branch_chills.sum()
 }
+
+// ## Many unlike vessels that compete for a small room's air
+
+type SlowBoilOff = Int where 2_000 <= it <= 8_000
+
+data Crowded { boil_off_ml_per_day: SlowBoilOff, chill_litres: FewLitres, has_new_branch: Bool }
+
+// Each regains its minimum at a different time, and then has to wait for the rest.
+test "in any crowded room, low vessels recover for one chill of the pipe, and are then filled" (
+  cubic_metres: SmallRoom,
+  supply_litres_per_minute: ModestSupply,
+  trunk_chill_litres: FewLitres,
+  vessels: [Crowded; 12],
+) {
+  set_time_limit(120s)
+  branches = branches_of(vessels.map(vessel => Installed {
+    rating: rated(1, 20, 15, vessel.boil_off_ml_per_day),
+    chill_litres: vessel.chill_litres,
+    has_new_branch: vessel.has_new_branch,
+  }))
+
+  room = layout.RoomRating { cubic_metres, air_changes_per_hour: 12 }
+  var plant = Plant(layout.Layout { room, supply_litres_per_minute, trunk_chill_litres, branches })
+  set(edit plant, 255, 2, [100])
+  set_every_heat_leak(edit plant, 5_000)
+  plant.run_for(90 * minute)
+  set_every_heat_leak(edit plant, 100)
+  plant.run_for(30 * minute)
+  expect low_vessels(plant) == 12
+  set(edit plant, 255, 0, [1])
+
+  one_chill = (trunk_chill_litres + branches.sum(branch => branch.chill_litres)) * litre
+  deadline = plant.seconds + 5 * hour
+  while has_a_fill(plant) {
+    plant.run_for(1)
+    expect plant.vented <= one_chill and plant.seconds < deadline
+  }
+
+  expect low_vessels(plant) == 0
+}
