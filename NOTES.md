@@ -6,7 +6,7 @@
 ## Rules that must always hold
 1. Low room oxygen closes the supply, and no nitrogen is drawn while it's closed.
 2. The supply stays closed until someone resets it. Fresh air doesn't open it, and nor does a restart.
-3. A vessel below its minimum is never kept waiting for a more economical group. Only a lockout or the room's air ever holds it back, and meanwhile no liquid goes to a vessel that has its minimum.
+3. A vessel below its minimum is never kept waiting for a more economical group. Only a lockout or the room's air ever holds it back. The low vessels share at least nine tenths of the supply, and meanwhile a vessel that has its minimum gets liquid only if it's held, and no more than it lost in the last second.
 4. Boil-off from an opened lid is never counted as evidence of failing insulation.
 5. No vessel is overfilled, and every litre that's drawn either reaches a vessel or chills the pipe.
 6. All the gas from chilling, boil-off and spills reaches the room's air, however little there is.
@@ -16,6 +16,7 @@
 10. Alarms, acknowledgements and limits never move a valve or end a lockout.
 11. A gross loss, which is over 500% of the rating for 300 seconds running, is singled out at once, even during a fill or a lockout. Only rule 4 ever delays that.
 12. Singling a vessel out never moves a valve.
+13. Outside a lockout, while any vessel is below its minimum, a pipe with no warmth left never warms while it has a vessel in the group.
 
 ## Other rules
 - The protocol is Modbus TCP, and anyone who can connect may reset a lockout.
@@ -38,7 +39,8 @@
 - A vessel that was singled out for a gross loss stays suspect when it runs dry. One that runs dry before the 300th second isn't singled out for it, unless it goes on boiling off a fill at over 500%.
 - A branch counts as cold while it and the trunk each need at most a tenth of their own full chill. An idle pipe is 63% warm again after 45 minutes.
 - Gas rounds the oxygen down to a whole part per billion each second. So with the fans off, a trace of boil-off in a large room lowers it faster than it really would, by up to 0.009 percentage points a day.
-- A vessel that regains its minimum waits while any other is low. Its branch warms meanwhile, and is chilled again if it falls back.
+- A vessel can be held from the very second in which it joins the group. One whose pipe has any warmth isn't held, even on a branch that counts as cold, so it waits and its branch warms.
+- A held vessel that loses more than its part of a tenth of the supply still falls, and shares with the low vessels whenever it's below its minimum.
 - At or under the floor, any warmth at all stops a fill, even on a branch that counts as cold. If boil-off holds the oxygen there, a vessel below its minimum can run dry without a lockout, though it raises its alarms.
 - A write's registers take effect in order. So an acknowledgement in the same write as a spill is logged with the oxygen after the spill, and no write can acknowledge an alarm that its own judging raises.
 - Starting the server judges nothing. A new plant, or one saved before there were alarms, is first judged after its next second or write, and a lid or a fill is timed from then.

@@ -46,15 +46,17 @@ print("suspects:", read(255, 200, 3))  # (4, 0, 0)
 
 ## How fills are chosen
 
-The pipe is a trunk with branches, and open valves share the supply equally. An earlier rule here overrides a later one.
+The pipe is a trunk with branches, and open valves share the supply equally, apart from those of held vessels. An earlier rule here overrides a later one.
 
 1. **Below 19.5% oxygen, the supply is locked out** until it's reset.
 2. **A pipe is chilled only as fast as the room clears the gas.** That throttles valves, and doesn't change which are open.
-3. **Vessels below their minimum have the supply to themselves,** however warm their pipe is.
+3. **Vessels below their minimum share the supply,** however warm their pipe is. No other gets any, unless it's held.
 4. **Below 20.0% oxygen, the supply is cautious** until that's back to 20.4%. Fills go on through cold branches, but no warm one is chilled.
 5. **Otherwise the group is filled to the top,** chilling one branch at a time.
 
-Chilling may take the oxygen down to a *floor*, which is 20.0% while the supply is open and no vessel is below its minimum, and otherwise 19.7%. A second's *limit* is the most liquid whose gas, by itself, would leave the oxygen at or above the floor, and each open valve has an equal *part* of that. A valve whose share of the supply would spend more than its part on chilling draws only its part, which may be nothing. So even a vessel below its minimum may wait for air, but a pipe with no warmth left is never throttled. Boil-off and spills can still trip the lockout.
+Chilling may take the oxygen down to a *floor*, which is 20.0% while the supply is open and no vessel is below its minimum, and otherwise 19.7%. A second's *limit* is the most liquid whose gas, by itself, would leave the oxygen at or above the floor, and each open valve that isn't held has an equal *part* of that. A valve whose share of the supply would spend more than its part on chilling draws only its part, which may be nothing. So even a vessel below its minimum may wait for air, but a pipe with no warmth left is never throttled. Boil-off and spills can still trip the lockout.
+
+While any vessel is below its minimum, outside a lockout, a vessel is *held* if it's in the group, has its minimum, and has no warmth at all in its trunk or branch as the second begins. It draws what it lost in the last second, but at most an equal part of a tenth of the supply, rounded down. That keeps its level, and saves chilling its pipe again. Its valve counts as open and is never throttled. The low vessels share the rest of the supply, and the whole limit.
 
 A valve that draws nothing lets its pipe warm, but any flow at all keeps it from warming. That flatters a very small room, where a real pipe would warm faster than such a trickle could chill it.
 
@@ -102,7 +104,7 @@ The server has functions 3, 4, 6 and 16. Registers are numbered from 0, as on th
 | 6 | Boil-off in the last hour of evidence, as a percentage of its rating, or 0 if there hasn't been one |
 | 7 | 1 if its insulation is suspect |
 | 8 | 1 if it's below its minimum |
-| 9 | Fill state: 0 idle, 1 waiting, 2 chilling the pipe or waiting for the air to do so, 3 filling |
+| 9 | Fill state: 0 idle, 1 waiting, 2 chilling the pipe or waiting for the air to do so, 3 filling or held |
 | 10 | How warm its pipe is, from 0 to 100 |
 | 11, 12 | Its active alarms, and its unacknowledged ones, as bits |
 
@@ -183,11 +185,13 @@ The rules about the saved plant's lockout, layout and clock are also checked at 
 
 **Fills**
 
-- Outside a lockout, the vessels that begin a second below their minimum have their valves open. Each that isn't throttled gets an equal share of the supply, less at most what it takes to chill its own pipe, or else is filled to the top. No liquid goes to a vessel that has its minimum, even while the low ones wait for air.
+- Outside a lockout, the vessels that begin a second below their minimum have their valves open. They share the whole limit, and all of the supply that held vessels don't draw, which is at least nine tenths. Each that isn't throttled gets an equal share of that, rounded down, less at most what it takes to chill its own pipe, or else is filled to the top.
+- Meanwhile each held vessel gets what it lost in the last second, up to its part of a tenth of the supply. No liquid goes to any other vessel that has its minimum, even while the low ones wait for air.
+- Outside a lockout, a pipe with no warmth left never warms while it has a vessel in the group.
 - The supply is never open below 20.0% oxygen, and doesn't open again before 20.4%. A cautious supply chills no warm branch, except one with a vessel below its minimum.
 - A vessel in the group that isn't full gets liquid, or a colder pipe, in each second that its branch is cold, unless there's a lockout, a vessel is below its minimum, or its valve is throttled to nothing.
 
-These rules cover one second at a time. **It isn't proved that a fill ever finishes, or that low vessels recover, and in some plants they don't.** With many vessels low on many branches, they can stay at their minimum while the supply goes on chilling. REVIEWS.md has an example.
+These rules cover one second at a time. That fills finish, and that low vessels recover for one chill of the pipe, are only tested, in rooms with air enough for that.
 
 Who joins the group, the order in which it chills its branches, how long a request waits and what grouping saves are only tested.
 
@@ -195,9 +199,9 @@ Who joins the group, the order in which it chills its branches, how long a reque
 
 - The liquid spent on chilling in a second is never enough, by itself, to take the oxygen below the floor. At or under the floor, none is spent.
 - The limit is no lower than it has to be: one more nanolitre would leave the oxygen below the floor.
-- A valve is throttled only if its share would spend more than its part on chilling, and then all that it draws goes on that. Unless a vessel is filled to the top, a second draws exactly a part for each throttled valve, and a share for each other open one.
+- A valve is throttled only if its share would spend more than its part on chilling, and then all that it draws goes on that. Unless a vessel is filled to the top, a second draws exactly what the held vessels are due, a part for each throttled valve, and a share for each other open one.
 
-That a pipe warms while its valve draws nothing, and what a throttled valve's registers read, are only tested.
+That a pipe warms while its valve draws nothing, and what a throttled or held valve's registers read, are only tested.
 
 **Liquid and gas**
 

@@ -68,6 +68,10 @@ pub spec fn Pipe.has_warm_section(self, branch: Size) -> Bool {
   any section in [@trunk, @branches[branch]] { section.warmth > section.full_warmth / 10 }
 }
 
+pub spec fn Pipe.has_no_warmth(self, branch: Size) -> Bool {
+  @trunk.warmth == 0 and @branches.get(branch)?.warmth == 0
+}
+
 // Whether liquid has been sent toward this branch in the current second.
 pub spec fn Pipe.is_carrying(self, branch: Size) -> Bool {
   branch < @branches.size and @trunk.is_carrying and @branches[branch].is_carrying

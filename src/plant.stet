@@ -6,7 +6,7 @@ import ./layout { Address, Layout, max_address }
 import ./pipe { Pipe }
 import ./room { Room, RoomCommand }
 import ./units { Volume }
-import ./valves
+import ./valves { Valve }
 import ./vessel { VesselCommand, Vessel }
 
 pub type Plant {
@@ -50,7 +50,9 @@ pub fn Plant.suspects(self) -> List<Address> {
   @vessels.filter(vessel => vessel.evidence.is_suspect()).map(vessel => vessel.rating.address)
 }
 
-pub fn Plant.open_valves(self) -> List<Bool> { valves.decide(@vessels, @pipe, @room.supply) }
+pub fn Plant.open_valves(self) -> List<Bool> {
+  valves.decide(@vessels, @pipe, @room.supply, @layout.flow()).map(valve => valve.is_open())
+}
 
 pub fn Plant.command_vessel(edit self, index: Size, command: VesselCommand) {
   require index < @vessels.size
@@ -81,10 +83,11 @@ pub fn Plant.run_for(edit self, seconds: Size) {
   }
 }
 
-// Simulates one second, in which the open valves have equal shares of the supply, and equal parts
-// of the chilling that the room's air can take.
+// Simulates one second. Held vessels draw their trickles, and the other open valves have equal
+// shares of the rest of the supply, and equal parts of the chilling that the room's air can take.
 fn Plant.tick(edit self) {
   spec before = old self
+  spec group = before.with_newcomers()
   spec sharing = before.sharing(before.next_valves(), before.chilling_limit())
 
   claim @vessels.size == before.vessels.size
@@ -110,25 +113,31 @@ fn Plant.tick(edit self) {
     }
   }
 
-  // Each of those that isn't throttled gets an equal share of the supply, less at most what chills
-  // its own pipe, unless that would overfill it.
+  // Each of those that isn't throttled gets its share of the supply, less at most what chills its
+  // own pipe, unless that would overfill it.
   claim before.room.is_locked_out() or every index, vessel in before.vessels {
     if vessel.is_below_minimum() and not sharing.is_throttled(index) {
-      has_had_share(@vessels[index].inflow, before.urgent_share(), vessel, before.pipe)
+      has_had_share(@vessels[index].inflow, sharing.share, vessel, before.pipe)
     }
   }
 
-  // Just their valves are open, so they split the supply and the limit with no other vessel.
+  // They split the limit with no other vessel, and the supply with none but the held ones, who
+  // leave them at least nine tenths of it.
   spec is_urgent = not before.room.is_locked_out() and before.low_count() > 0
   claim if is_urgent {
-    sharing.is_open == before.vessels.map(vessel => vessel.is_below_minimum())
+    sharing.part == before.chilling_limit() / before.low_count()
+      and sharing.share == (@layout.flow() - sharing.trickled()) / before.low_count()
+      and 10 * sharing.trickled() <= @layout.flow()
+      and every index, vessel in before.vessels {
+        (sharing.valves[index] is :sharing) == vessel.is_below_minimum()
+      }
   }
 
-  // Each throttled valve draws its part, and each other open one its share, unless a vessel is
-  // filled to the top. So with none throttled, they draw the whole supply.
+  // Each held valve draws its trickle, each throttled one its part, and each other open one its
+  // share, unless a vessel is filled to the top.
   claim @drawn_since(before) == sharing.offered_before(before.vessels.size)
     or any index, vessel in before.vessels {
-      sharing.is_open[index] and @vessels[index].inflow == vessel.headroom()
+      sharing.valves[index].is_open() and @vessels[index].inflow == vessel.headroom()
     }
 
   // All that a throttled valve draws goes on chilling.
@@ -136,10 +145,17 @@ fn Plant.tick(edit self) {
     if sharing.is_throttled(index) { vessel.inflow == 0 }
   }
 
-  // Meanwhile, not a drop goes to a vessel that has its minimum.
-  claim if before.vessels.any(vessel => vessel.is_below_minimum()) {
-    every index, vessel in before.vessels {
-      vessel.is_below_minimum() or @vessels[index].inflow == 0
+  // While any vessel is below its minimum, each held one gets what it lost in the last second, up
+  // to an equal part of a tenth of the supply. Not a drop goes to any other that has its minimum.
+  spec held_count = group.count(vessel => valves.is_held(vessel, before.pipe))
+  claim if is_urgent {
+    every index, vessel in group {
+      if valves.is_held(vessel, before.pipe) {
+        @vessels[index].inflow
+          == min(min(vessel.loss_per_second(), @layout.flow() / 10 / held_count), vessel.headroom())
+      } else {
+        vessel.is_below_minimum() or @vessels[index].inflow == 0
+      }
     }
   }
 
@@ -158,7 +174,7 @@ fn Plant.tick(edit self) {
 
   // No chill is thrown away. Outside a lockout, a pipe with no warmth left never warms while it has
   // a vessel in the group.
-  claim before.room.is_locked_out() or every vessel in before.with_newcomers() {
+  claim before.room.is_locked_out() or every vessel in group {
     if vessel.demand is :grouped and before.pipe.chill_cost(vessel.branch) == 0 {
       @pipe.chill_cost(vessel.branch) == 0
     }
@@ -195,22 +211,37 @@ fn Plant.tick(edit self) {
   claim @room.oxygen == before.room.oxygen_after_second(@boiled_since(before))
 
   grouping.extend_group(edit @vessels, @pipe)
-  is_open = @open_valves()
-  open_count = is_open.count(each => each)
-  prove is_open == sharing.is_open
+  settings = valves.decide(@vessels, @pipe, @room.supply, @layout.flow())
+  sharing_count = settings.count(valve => valve is :sharing)
+  rest = @layout.flow() - settings.sum(valve => valve.trickle())
+  share = if sharing_count > 0 { rest / sharing_count } else { 0 }
+  part = if sharing_count > 0 { @chilling_limit() / sharing_count } else { 0 }
+  prove settings == sharing.valves
   prove if is_urgent {
-    is_open == before.vessels.map(vessel => vessel.is_below_minimum())
+    every index, vessel in before.vessels {
+      (settings[index] is :sharing) == vessel.is_below_minimum()
+    }
   }
 
-  prove if is_urgent { open_count == before.low_count() }
+  prove if is_urgent { sharing_count == before.low_count() }
   prove before.room.is_locked_out() or is_urgent or every index, vessel in before.vessels {
-    if vessel.demand is :grouped and before.pipe.is_cold(vessel.branch) { is_open[index] }
+    if vessel.demand is :grouped and before.pipe.is_cold(vessel.branch) {
+      settings[index] is :sharing
+    }
   }
 
-  part = if open_count > 0 { @chilling_limit() / open_count } else { 0 }
   prove @chilling_limit() == before.chilling_limit()
-  prove if open_count > 0 {
-    part == sharing.part and @layout.flow() / open_count == sharing.share
+  prove if sharing_count > 0 {
+    part == sharing.part and share == sharing.share and share > 0
+  }
+
+  prove sharing_count * share <= rest
+  prove every valve in settings {
+    if valve is :sharing { sharing_count > 0 }
+  }
+
+  prove every valve in settings {
+    if valve is :holding(trickle) { trickle > 0 }
   }
 
   var boiled = 0
@@ -221,20 +252,21 @@ fn Plant.tick(edit self) {
     invariant @vented == before.vented + @pipe.chilling_since(before.pipe)
     invariant boiled == @boiled_since(before)
 
-    // Each open valve has drawn its share or its part, unless its vessel filled up.
-    spec turns = is_open[..index].count(each => each)
+    // Each open valve has drawn its trickle, its share or its part, unless its vessel filled up.
+    spec turns = settings[..index].count(valve => valve is :sharing)
+    spec trickled = settings[..index].sum(valve => valve.trickle())
     spec offered = sharing.offered_before(index)
 
     invariant identical(@pipe, sharing.pipe_at(index))
     invariant 0 <= @vented - before.vented <= turns * part
-    invariant 0 <= @drawn_since(before) <= offered <= turns * sharing.share
+    invariant 0 <= @drawn_since(before) <= offered <= trickled + turns * share
     invariant @drawn_since(before) == offered or any done in 0..index {
-      is_open[done] and @vessels[done].inflow == before.vessels[done].headroom()
+      settings[done].is_open() and @vessels[done].inflow == before.vessels[done].headroom()
     }
 
     // Nothing has got past a valve that's shut or throttled.
     invariant every done in 0..index {
-      if not is_open[done] or sharing.is_throttled(done) { @vessels[done].inflow == 0 }
+      if settings[done] is :shut or sharing.is_throttled(done) { @vessels[done].inflow == 0 }
     }
 
     // The vessels with open valves have been served, by a pipe that has got no warmer.
@@ -243,14 +275,28 @@ fn Plant.tick(edit self) {
     }
 
     invariant every done, vessel in before.vessels[..index] {
-      if is_open[done] and vessel.headroom() > 0 and not sharing.is_waiting_for_air(done) {
+      if settings[done] is :sharing
+          and vessel.headroom() > 0
+          and not sharing.is_waiting_for_air(done) {
         @pipe.is_carrying(@vessels[done].branch) and is_served(@vessels[done], @pipe, before.pipe)
       }
     }
 
     invariant every done, vessel in before.vessels[..index] {
-      if is_open[done] and vessel.is_below_minimum() and not sharing.is_throttled(done) {
-        has_had_share(@vessels[done].inflow, before.urgent_share(), vessel, before.pipe)
+      if settings[done] is :sharing and not sharing.is_throttled(done) {
+        has_had_share(@vessels[done].inflow, share, vessel, before.pipe)
+      }
+    }
+
+    invariant every done, vessel in before.vessels[..index] {
+      if settings[done] is :holding(trickle) {
+        @vessels[done].inflow == min(trickle, vessel.headroom())
+      }
+    }
+
+    invariant every done, vessel in before.vessels[..index] {
+      if settings[done].is_open() and before.pipe.chill_cost(vessel.branch) == 0 {
+        @pipe.is_carrying(vessel.branch)
       }
     }
 
@@ -261,10 +307,17 @@ fn Plant.tick(edit self) {
       }
     }
 
+    invariant @blames_no_sound_vessel_since(before)
+
     var inflow = 0
-    if is_open[index] {
+    if settings[index].is_open() {
       branch = @vessels[index].branch
-      sent = valves.throttle(@layout.flow() / open_count, part, @pipe.chill_cost(branch))
+      sent = if settings[index] is :holding(trickle) {
+        trickle
+      } else {
+        valves.throttle(share, part, @pipe.chill_cost(branch))
+      }
+
       arriving = @pipe.carry(branch, sent)
 
       // A valve shuts the moment that its vessel is full, so the rest is never drawn.
@@ -278,7 +331,8 @@ fn Plant.tick(edit self) {
   }
 
   prove 0 <= @vented - before.vented <= before.chilling_limit()
-  prove if @drawn_since(before) > 0 { open_count > 0 }
+  prove @drawn_since(before) <= sharing.trickled() + sharing_count * share
+  prove if @drawn_since(before) > 0 { settings.any(valve => valve.is_open()) }
   @pipe.tick()
   @room.tick(boiled)
   @seconds += 1
@@ -310,9 +364,6 @@ pub spec fn Plant.low_count(self) -> Int { @vessels.count(vessel => vessel.is_be
 
 spec fn Plant.oxygen_floor(self) -> Int { @room.floor(has_low_vessel: @low_count() > 0) }
 
-// A second's supply, split among the vessels that are below their minimum.
-spec fn Plant.urgent_share(self) -> Int { @layout.flow() / max(@low_count(), 1) }
-
 // The vessel and the pipe are as they were at the start of the second.
 spec fn has_had_share(inflow: Int, share: Int, vessel: Vessel, pipe: Pipe) -> Bool {
   min(share - pipe.chill_cost(vessel.branch), vessel.headroom()) <= inflow <= share
@@ -343,28 +394,35 @@ fn Plant.with_newcomers(self) -> List<Vessel> {
   vessels
 }
 
-// The valves that will be open in that second.
-fn Plant.next_valves(self) -> List<Bool> { valves.decide(@with_newcomers(), @pipe, @room.supply) }
-
-// How a second's supply and its limit on chilling are divided among the open valves.
-spec data Sharing { plant: Plant, is_open: List<Bool>, share: Volume, part: Volume }
-
-spec fn Plant.sharing(self, is_open: [Bool], limit: Volume) -> Sharing {
-  open_count = max(is_open.count(each => each), 1)
-  Sharing { plant: self, is_open, share: @layout.flow() / open_count, part: limit / open_count }
+// The valves in that second.
+fn Plant.next_valves(self) -> List<Valve> {
+  valves.decide(@with_newcomers(), @pipe, @room.supply, @layout.flow())
 }
 
-// The valve is open, and its share would spend more than its part on chilling this pipe.
+// How a second's supply and its limit on chilling are divided among the open valves.
+spec data Sharing { plant: Plant, valves: List<Valve>, share: Volume, part: Volume }
+
+spec fn Plant.sharing(self, settings: [Valve], limit: Volume) -> Sharing {
+  count = max(settings.count(valve => valve is :sharing), 1)
+  rest = max(@layout.flow() - settings.sum(valve => valve.trickle()), 0)
+  Sharing { plant: self, valves: settings, share: rest / count, part: limit / count }
+}
+
+// All that the held valves draw.
+spec fn Sharing.trickled(self) -> Int { @valves.sum(valve => valve.trickle()) }
+
+// The valve has a share, which would spend more than its part on chilling this pipe.
 spec fn Sharing.would_overspend(self, index: Int, pipe: Pipe) -> Bool {
   vessel = @plant.vessels.get(index) else return false
-  @is_open.get(index) == true
+  @valves.get(index) == Valve.sharing
     and vessel.branch < pipe.branch_count()
     and @share > @part
     and pipe.chill_cost(vessel.branch) > @part
 }
 
 spec fn Sharing.offer(self, index: Int, pipe: Pipe) -> Volume {
-  if @is_open.get(index) != true { return 0 }
+  valve = @valves.get(index) else return 0
+  if valve is not :sharing { return valve.trickle() }
   if @would_overspend(index, pipe) { @part } else { @share }
 }
 

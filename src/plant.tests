@@ -48,7 +48,7 @@ test "vessels below their minimum share the supply, and a fill in progress gives
   expect plant.open_valves() == [true, true, false]
   plant.run_for(3 * minute)
   expect plant.levels() == [20, 16, 120]
-  expect plant.open_valves() == [false, true, false]
+  expect plant.next_valves() == [:holding(litre / 10_000), :sharing, :shut]
   plant.run_for(20 * minute)
   expect plant.levels() == [120, 120, 120]
 }
@@ -97,16 +97,45 @@ test "a valve is throttled only for the warmth that the valves before it have le
   expect plant.vented == 2 * part
 }
 
-test "under the floor, a low vessel's pipe warms, and no other vessel gets its liquid" {
+// Vessel 0 is being filled when vessel 2 runs low, in air that allows no chilling.
+fn interrupted_under_the_floor() -> Plant {
   var plant = with_levels([29, 120, 120])
   plant.run_for(3 * minute)
   while not plant.vessels[2].is_below_minimum() { _ = plant.vessels[2].tick(0) }
   plant.command_room(:set_ventilation(0))
   plant.command_room(:spill(450 * litre))
+  plant
+}
+
+test "under the floor, a low vessel's pipe warms, and one with any warmth isn't held" {
+  var plant = interrupted_under_the_floor()
+  plant.pipe.tick()
   plant.run_for(45 * minute)
   expect plant.open_valves() == [false, false, true]
   expect plant.delivered + plant.vented == 36 * litre
   expect plant.pipe.chill_cost(1) / litre == 19
+}
+
+test "under the floor, a held vessel keeps its level and keeps the trunk cold, until a lockout" {
+  var plant = interrupted_under_the_floor()
+  level = plant.vessels[0].level
+  plant.run_for(45 * minute)
+  expect plant.open_valves() == [true, false, true]
+  expect plant.vessels[0].level == level and plant.vented == 24 * litre
+  expect plant.pipe.chill_cost(0) == 0 and plant.pipe.chill_cost(1) == 12 * litre
+
+  plant.command_room(:spill(450 * litre))
+  plant.run_for(1)
+  expect plant.vessels[0].inflow == 0 and plant.pipe.chill_cost(0) > 0
+}
+
+test "a vessel that joins the group while another is low is held from that very second" {
+  var plant = interrupted_under_the_floor()
+  _ = plant.vessels[1].tick(0)
+  _ = plant.vessels[1].tick(0)
+  plant.command_vessel(1, :request_fill)
+  plant.run_for(1)
+  expect plant.vessels.map(vessel => vessel.inflow) == [litre / 10_000, litre / 10_000, 0]
 }
 
 test "nothing is filled through a warm pipe until a vessel is due" {

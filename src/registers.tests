@@ -212,7 +212,7 @@ test "after one reset, low vessels in a small room recover without another locko
   run_without_lockout(edit plant, 65 * minute)
   expect low_vessels(plant) == 0
   run_without_lockout(edit plant, 3 * hour - 65 * minute)
-  expect chilling_litres(plant) == 31
+  expect chilling_litres(plant) == 30
 }
 
 test "after one reset, low vessels on twelve branches recover without another lockout" {

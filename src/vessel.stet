@@ -108,6 +108,9 @@ pub spec fn Vessel.has_counted_second(self, earlier: Vessel) -> Bool {
   @gross_seconds == min(earlier.gross_seconds + (if earlier.settling == 0 { 1 } else { 0 }), 300)
 }
 
+// What boiled away in the last second, unless that left it dry.
+pub fn Vessel.loss_per_second(self) -> Volume { @latest_loss }
+
 // How long the level would take to fall to `mark`, at its present boil-off and with no fill.
 pub fn Vessel.seconds_until(self, mark: Volume) -> Int { max(@level - mark, 0) / @latest_loss }
 
@@ -135,7 +138,8 @@ pub fn Vessel.tick(edit self, inflow: Volume) -> Volume {
 
   claim @level == old @level + inflow - result and @inflow == inflow
 
-  // The reserve is never out of date.
+  // The rate of loss and the reserve are never out of date.
+  claim @level == 0 or @loss_per_second() == result
   claim @level == 0 or every mark: Volume { @seconds_until(mark) == max(@level - mark, 0) / result }
 
   // All that's ever counted as evidence is the heat that came through the walls.

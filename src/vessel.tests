@@ -156,10 +156,10 @@ test "suspect vessels are grouped, served and filled just as they would be if th
   for _ in 0..10 {
     grouping.extend_group(edit trusted, pipe)
     grouping.extend_group(edit accused, pipe)
-    is_open = valves.decide(trusted, pipe, :open)
-    expect valves.decide(accused, pipe, :open) == is_open
+    settings = valves.decide(trusted, pipe, :open, litre)
+    expect valves.decide(accused, pipe, :open, litre) == settings
     for index in 0..standings.size {
-      inflow = if is_open[index] { min(litre, trusted[index].headroom()) } else { 0 }
+      inflow = if settings[index].is_open() { min(litre, trusted[index].headroom()) } else { 0 }
       expect accused[index].tick(inflow) == trusted[index].tick(inflow)
       expect accused[index].demand == trusted[index].demand
     }
