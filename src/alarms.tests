@@ -184,6 +184,43 @@ test "the list has room for every unit of the largest plant, in the layout's ord
   expect monitor.inputs(255, 14, 2) == [249, 249]
 }
 
+// ## A second lockout
+
+fn after_an_acknowledged_lockout() -> Monitor {
+  var monitor = after_an_hour()
+  monitor.set(255, 2, [50])
+  monitor.run_until(3_900)
+  monitor.set(255, 3, [3])
+  monitor
+}
+
+test "a lockout that comes soon after a reset is raised anew" {
+  (clock, oxygen) = each((4_140, 1_859), (3_900, 1_828))
+  var monitor = after_an_acknowledged_lockout()
+  monitor.set(255, 0, [1])
+  expect monitor.inputs(255, 12, 2) == [2, 0]
+  monitor.run_until(clock)
+  monitor.set(255, 2, [50])
+  expect monitor.inputs(255, 12, 2) == [3, 1]
+  monitor.run_until(7_200)
+  expect monitor.log() == [
+    (1, 3_600, 255, 0, 1, 1_921),
+    (2, 3_600, 255, 1, 1, 1_921),
+    (3, 3_900, 255, 0, 3, 1_987),
+    (4, 3_900, 255, 1, 3, 1_987),
+    (5, 3_900, 255, 0, 2, 1_987),
+    (6, clock, 255, 0, 1, oxygen),
+  ]
+}
+
+test "a write that both resets and trips the lockout neither clears nor raises its alarm" {
+  var monitor = after_an_acknowledged_lockout()
+  monitor.set(255, 0, [1, 100, 50])
+  monitor.run_until(7_200)
+  expect monitor.inputs(255, 3) == [2]
+  expect monitor.inputs(255, 12, 6) == [3, 0, 2, 0, 0, 4]
+}
+
 // ## A gross loss
 
 // Each change is a time and the vessel's heat leak from then on.

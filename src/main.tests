@@ -473,3 +473,34 @@ test "a plant that was saved with no count keeps its suspects, and is counted fr
     expect inputs("a", controller, 1_008, 8) == [0, 2, 0, 11_300, 3, 4, 1, 2_971]
   })
 }
+
+// ## Data from just after a reset
+
+// A build whose lockout alarm lingered saved this at 600. Both alarms had been acknowledged and the
+// supply reset at 500, and since then it had been cautious, with oxygen just over 20.0%.
+const just_reset = embed "just_reset/"
+
+fn with_old_reset(speed: Int, scenario: fn()) {
+  paths = just_reset.map(((name, _)) => "data/{name}")
+  files = List.filled_by(paths.size, i => (paths[i][..], just_reset[i].1))
+  settings: List<Text> = ["--listen", "127.0.0.1:8090", "--speed", "{speed}"]
+  scenarios.run(main, settings: settings, files: files, scenario)
+}
+
+test "a lockout alarm that an older build left active clears at the first judging" {
+  with_old_reset(speed: 1, () => {
+    expect inputs("a", controller, 12, 6) == [3, 0, 2, 0, 0, 4]
+    wait(1.2s)
+    expect inputs("a", controller, 12, 6) == [2, 0, 1, 0, 0, 5]
+    expect inputs("a", controller, 1_035, 4) == [601, 255, 0, 2]
+  })
+}
+
+test "a lockout that comes before that judging is still raised anew" {
+  with_old_reset(speed: 1, () => {
+    expect set("a", controller, spill_register, 50)
+    expect inputs("a", controller, 12, 6) == [3, 1, 2, 1, 0, 6]
+    expect inputs("a", controller, 1_035, 4) == [600, 255, 0, 2]
+    expect inputs("a", controller, 1_043, 4) == [600, 255, 0, 1]
+  })
+}
