@@ -452,3 +452,42 @@ test "leaks that come and go are judged as the model says, through lids, fills a
     expect_agreement(monitor, model)
   }
 }
+
+// ## Lockouts in quick succession
+
+// One write to all of the controller's first four registers, and the time until the next.
+data Drill { reset: Pick, fans: Pick, spill: Pick, acknowledges: Bool, wait: Pick }
+
+// The log gains a raising of the lockout alarm just when the supply is seen to go into lockout.
+fn expect_announcement(edit monitor: Monitor, change: fn(edit Monitor)) {
+  was_locked_out = monitor.inputs(255, 3) == [2]
+  seen = monitor.counter(16)
+  change(edit monitor)
+  added = List.filled_by(monitor.counter(16) - seen, i => monitor.entry_at(1_000 + 8 * (seen + i)))
+  raisings = added.count(entry => entry is (_, _, 255, 0, 1, _))
+  if not was_locked_out and monitor.inputs(255, 3) == [2] {
+    expect raisings == 1 and (monitor.inputs(255, 13)[0] & 1) == 1
+  } else {
+    expect raisings == 0
+  }
+}
+
+test "each lockout that a monitor can see is raised once, however soon it comes" (
+  drills: [Drill; 24],
+) {
+  // This room clears a spill in a minute. With its fans off, boil-off locks it out in five.
+  room = RoomRating { cubic_metres: 2, air_changes_per_hour: 100 }
+  var monitor = Monitor(Layout { ..layout.standard(), room })
+  for drill in drills {
+    values = [
+      if drill.reset != 1 and monitor.inputs(255, 2)[0] >= 1_950 { 1 } else { 0 },
+      [100, 100, 0, 100, 0, 100][drill.fans],
+      [1, 0, 0, 1, 0, 0][drill.spill],
+      if drill.acknowledges { 3 } else { 0 },
+    ]
+
+    expect_announcement(edit monitor, (edit changed) => changed.set(255, 0, values))
+    end = monitor.counter(6) + [60, 0, 1, 60, 299, 301][drill.wait]
+    expect_announcement(edit monitor, (edit changed) => changed.run_until(end))
+  }
+}

@@ -63,6 +63,7 @@ pub fn State.run_for(edit self, seconds: Size) {
   claim @resets == old @resets
   claim @alarms.has_acknowledged_nothing_since(old @alarms)
   claim if seconds > 0 { @alarms.misses_no_danger(@plant) }
+  claim @announces_lockout_since(old self)
 
   // The plant does just what it would with no alarms.
   spec was = old @plant
@@ -85,7 +86,7 @@ pub fn State.write(edit self, unit: u8, request: Write) {
   require @is_installed
 
   claim @resets == old @resets or registers.is_reset(unit, request)
-  claim if succeeds { @alarms.misses_no_danger(@plant) }
+  claim if succeeds { @alarms.misses_no_danger(@plant) and @announces_lockout_since(old self) }
 
   // Acknowledgements and limits leave the plant just as it was.
   claim if request.first >= 3 { identical(@plant, old @plant) }
@@ -106,6 +107,15 @@ pub fn State.write(edit self, unit: u8, request: Write) {
 }
 
 // ## Terms for claims
+
+// If the supply has gone into lockout, its alarm is active and waits to be acknowledged, whatever
+// the alarms were before.
+spec fn State.announces_lockout_since(self, earlier: State) -> Bool {
+  alarm = @alarms.panel(:controller).alarms[0]
+  earlier.plant.room.is_locked_out()
+    or not @plant.room.is_locked_out()
+    or (alarm.is_active() and alarm.is_unacknowledged)
+}
 
 spec fn left_alone(plant: Plant, seconds: Int) -> Plant {
   if seconds <= 0 { plant } else { a_second_later(left_alone(plant, seconds - 1)) }
