@@ -17,6 +17,7 @@
 11. A gross loss, which is over 500% of the rating for 300 seconds running, is singled out at once, even during a fill or a lockout. Only rule 4 ever delays that.
 12. Singling a vessel out never moves a valve.
 13. Outside a lockout, while any vessel is below its minimum, a pipe with no warmth left never warms while it has a vessel in the group.
+14. Whenever a monitor could see the supply go into lockout, an alarm is raised.
 
 ## Other rules
 - The protocol is Modbus TCP, and anyone who can connect may reset a lockout.
@@ -45,5 +46,6 @@
 - A write's registers take effect in order. So an acknowledgement in the same write as a spill is logged with the oxygen after the spill, and no write can acknowledge an alarm that its own judging raises.
 - Starting the server judges nothing. A new plant, or one saved before there were alarms, is first judged after its next second or write, and a lid or a fill is timed from then.
 - A build from before there were alarms or gross losses refuses this build's data, so going back to one takes a backup.
+- An older build's data can have the lockout alarm active after a reset. The first judging clears it. If that judging finds a new lockout, it's cleared just before and then raised anew, and both events have the new oxygen.
 - An alarm that clears and is raised again before it's acknowledged logs each raising, and one acknowledgement covers them all.
 - The log drops its oldest event even if no monitor has read it, or its alarm is unacknowledged. An event's slot goes by its whole number, even once the number's registers have rolled over.

@@ -84,7 +84,7 @@ A vessel's loss is *gross* once the liquid that it really lost has been over 500
 Conditions are *judged* after each simulated second, and after each accepted write as a whole. Unbroken time runs from the first judging that found it so, and a new limit applies to time that's already counted.
 
 - An inactive alarm whose condition holds is **raised**, which makes it active and unacknowledged.
-- It **clears** 300 seconds after the last judging at which its condition held. That doesn't acknowledge it.
+- It **clears** 300 seconds after the last judging at which its condition held, except that the lockout alarm clears at the first judging that finds no lockout. So the next lockout raises it anew, but one write that both resets and trips the lockout neither clears nor raises it. Clearing doesn't acknowledge an alarm.
 - A client **acknowledges** it, active or not, by writing its bit to the unit's holding 3. That doesn't clear it.
 
 Each of those is an event in the log, numbered from 1. A judging's events go by unit, in the layout's order and then the controller, and then by bit. A write's acknowledgements come before its judging. Reading consumes nothing, so several monitors can follow the log. The alarms, their timing, the limits and the log are saved with the plant.
@@ -227,6 +227,7 @@ That a slighter leak takes three whole hours, and that one good hour clears a ve
 **Alarms and the log**
 
 - A judging raises and clears exactly the alarms that the rules above call for. After any time has passed or a write is accepted, each vessel below its minimum has an active alarm, and so does oxygen below 19.5%.
+- Whenever time or an accepted write takes the supply into lockout, its alarm is then active and unacknowledged, however soon that is after a reset, and even on an older build's data.
 - A raised alarm stays unacknowledged through any time and any write, except a write of its own bit to its own unit's holding 3. If that's accepted, it acknowledges the alarm. It can only come from a client's frame.
 - A judging, or a write's acknowledgements, adds one event for each alarm that it changes and no others, in order, with the next numbers and with the plant's time and reading. The latest 1000 events are kept unchanged.
 - As time passes, the plant does exactly what it would with no alarms. A write of only acknowledgements and limits leaves it just as it was.

@@ -120,6 +120,8 @@ fn Model.judge_unit(edit self, unit: Int, conditions: [Bool]) {
     if holds { @last_held[(unit, bit)] = @plant.seconds }
     if (active & (1 << bit)) == 0 {
       if holds { @add(unit, bit, kind: 1) }
+    } else if (unit, bit) == (255, 0) {
+      if not holds { @add(unit, bit, kind: 2) }
     } else if @last_held.get((unit, bit)) == @plant.seconds - 300 {
       @add(unit, bit, kind: 2)
     }

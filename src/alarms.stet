@@ -8,6 +8,9 @@ import ./room { Room }
 import ./units { hour, minute }
 import ./vessel { Vessel }
 
+// The controller's alarm for a lockout. It doesn't linger, so that the next lockout raises it anew.
+const lockout_bit = 0
+
 pub type Device = controller | vessel(index: Size)
 
 pub type Limit = Int where 1 <= it <= 1_440
@@ -52,7 +55,7 @@ pub fn Alarms.judge(edit self, plant: Plant) {
 
   claim every bit, alarm in @controller.alarms {
     holds = (bit, plant.room.supply) is (0 | 1, :locked_out) | (1, :cautious)
-    alarm.is_judged(before.controller.alarms[bit], holds, plant.seconds)
+    alarm.is_judged(before.controller.alarms[bit], holds, plant.seconds, lingers: bit != 0)
   }
 
   claim @has_acknowledged_nothing_since(before)
@@ -70,9 +73,21 @@ pub fn Alarms.judge(edit self, plant: Plant) {
 
   spec after_vessels = self
   conditions = controller_conditions(plant.room)
-  events.append(@controller.judge(conditions, :controller(plant.room.oxygen), plant.seconds))
+  source: Source = :controller(plant.room.oxygen)
+  events.append(@controller.judge(conditions, source, plant.seconds, prompt_bit: lockout_bit))
   @log.record(events)
   proof later_vessels_are_ignored(after_vessels, self, before, plant, plant.vessels.size)
+}
+
+// Ends the alarm for an earlier lockout, if it's still active.
+pub fn Alarms.clear_lockout(edit self, plant: Plant) {
+  spec before = old self
+
+  claim @log.has_added(before.log, @events_since(before, plant, :controller))
+  claim not @controller.alarms[0].is_active()
+  claim @has_acknowledged_nothing_since(before)
+
+  @log.record(@controller.clear(lockout_bit, :controller(plant.room.oxygen), plant.seconds))
 }
 
 pub fn Alarms.acknowledge(edit self, plant: Plant, device: Device, bits: u16) {
@@ -213,6 +228,6 @@ spec fn VesselAlarms.is_judged(
           and (was.is_active() or (not vessel.is_lid_open and vessel.is_settled()))
       }
 
-      @panel.alarms[bit].is_judged(was, holds, now)
+      @panel.alarms[bit].is_judged(was, holds, now, lingers: true)
     }
 }

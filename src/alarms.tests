@@ -51,7 +51,7 @@ test "a spill's alarms are raised after its whole write, and acknowledging ends 
     (1, 3_600, 255, 0, 1, 1_779),
     (2, 3_600, 255, 1, 1, 1_779),
     (3, 3_600, 255, 0, 3, 1_779),
-    (4, 7_500, 255, 0, 2, 2_088),
+    (4, 7_200, 255, 0, 2, 2_087),
     (5, 7_500, 255, 1, 2, 2_088),
   ]
 

@@ -2,7 +2,7 @@
 import server/store
 import ./event_log { Change, Event, Source }
 
-// An alarm stays active for this many seconds after its condition last held.
+// An alarm that lingers stays active for this many seconds after its condition last held.
 const clear_time = 300
 
 // No unit has more.
@@ -18,7 +18,7 @@ pub data Alarm {
 
 pub fn Alarm.is_active(self) -> Bool { @last_held is not none }
 
-fn Alarm.judge(edit self, holds: Bool, now: Int) -> Change? {
+fn Alarm.judge(edit self, holds: Bool, lingers: Bool, now: Int) -> Change? {
   if holds {
     was_active = @is_active()
     @last_held = now
@@ -28,7 +28,7 @@ fn Alarm.judge(edit self, holds: Bool, now: Int) -> Change? {
   }
 
   last_held = try @last_held
-  if now - last_held < clear_time { return none }
+  if lingers and now - last_held < clear_time { return none }
   @last_held = none
   :cleared
 }
@@ -44,18 +44,41 @@ pub fn Panel.needs_attention(self) -> Bool {
   @alarms.any(alarm => alarm.is_active() or alarm.is_unacknowledged)
 }
 
-// Returns the events to log.
-pub fn Panel.judge(edit self, conditions: Conditions, source: Source, now: Int) -> List<Event> {
-  claim every bit, alarm in @alarms { alarm.is_judged((old @alarms)[bit], conditions[bit], now) }
+// Every alarm lingers, except the one at `prompt_bit`. Returns the events to log.
+pub fn Panel.judge(
+  edit self,
+  conditions: Conditions,
+  source: Source,
+  now: Int,
+  prompt_bit: Int? = none,
+) -> List<Event> {
+  claim every bit, alarm in @alarms {
+    alarm.is_judged((old @alarms)[bit], conditions[bit], now, lingers: prompt_bit != bit)
+  }
+
   claim result == @events_since(old self, source, now)
 
   var events = List<Event>()
   for bit, holds in conditions {
-    change = @alarms[bit].judge(holds, now) else continue
+    change = @alarms[bit].judge(holds, lingers: prompt_bit != bit, now: now) else continue
     events.push(Event { seconds: now, source, bit, change })
   }
 
   events
+}
+
+// Clears one alarm at once, if it's active. Returns the events to log.
+pub fn Panel.clear(edit self, bit: Size, source: Source, now: Int) -> List<Event> {
+  require bit < max_alarms
+
+  claim every other, was in old @alarms {
+    @alarms[other] == if other == bit { Alarm { ..was, last_held: none } } else { was }
+  }
+
+  claim result == @events_since(old self, source, now)
+
+  change = @alarms[bit].judge(holds: false, lingers: false, now: now) else return []
+  [Event { seconds: now, source, bit, change }]
 }
 
 // Returns the events to log.
@@ -80,10 +103,10 @@ pub spec fn is_bit_set(bits: Int, bit: Int) -> Bool {
   [1, 2, 4, 8, 16, 32].get(bit) is some(weight) and bits / weight % 2 == 1
 }
 
-// It's active if its condition holds or did in the last 300 seconds. Being raised makes it
-// unacknowledged, and nothing about a judging acknowledges it.
-pub spec fn Alarm.is_judged(self, earlier: Alarm, holds: Bool, now: Int) -> Bool {
-  is_lingering = earlier.last_held is some(then) and now < then + 300
+// It's active if its condition holds, or if it lingers and that held in the last 300 seconds. Being
+// raised makes it unacknowledged, and nothing about a judging acknowledges it.
+pub spec fn Alarm.is_judged(self, earlier: Alarm, holds: Bool, now: Int, lingers: Bool) -> Bool {
+  is_lingering = lingers and earlier.last_held is some(then) and now < then + 300
   @last_held == (if holds { some(now) } else if is_lingering { earlier.last_held } else { none })
     and @is_unacknowledged == (earlier.is_unacknowledged or (holds and not earlier.is_active()))
 }

@@ -76,8 +76,9 @@ pub fn State.run_for(edit self, seconds: Size) {
         and @plant.vented == was.vented
     }
 
+    was_locked_out = @plant.room.is_locked_out()
     @plant.run_for(1)
-    @alarms.judge(@plant)
+    judge(edit @alarms, @plant, was_locked_out)
   }
 }
 
@@ -86,7 +87,9 @@ pub fn State.write(edit self, unit: u8, request: Write) {
   require @is_installed
 
   claim @resets == old @resets or registers.is_reset(unit, request)
-  claim if succeeds { @alarms.misses_no_danger(@plant) and @announces_lockout_since(old self) }
+  claim if succeeds {
+    @alarms.misses_no_danger(@plant) and @announces_lockout_since(old self)
+  }
 
   // Acknowledgements and limits leave the plant just as it was.
   claim if request.first >= 3 { identical(@plant, old @plant) }
@@ -101,9 +104,17 @@ pub fn State.write(edit self, unit: u8, request: Write) {
     }
   }
 
+  was_locked_out = @plant.room.is_locked_out()
   registers.write(edit @plant, edit @alarms, unit, request)
   if registers.is_reset(unit, request) { @resets += 1 }
-  @alarms.judge(@plant)
+  judge(edit @alarms, @plant, was_locked_out)
+}
+
+// An older build's data can have the lockout alarm still active after a reset. If a new lockout
+// comes before any judging has cleared that, it mustn't pass for the old one.
+fn judge(edit alarms: Alarms, plant: Plant, was_locked_out: Bool) {
+  if plant.room.is_locked_out() and not was_locked_out { alarms.clear_lockout(plant) }
+  alarms.judge(plant)
 }
 
 // ## Terms for claims
