@@ -1,5 +1,6 @@
 // These tests run the real main on a simulated network, disk and clock.
 import codec
+import json
 import tasks
 import server/scenarios {
   checkpoint, kill, power_loss, send_sigterm, set_disk_fault, start, wait, write_bytes,
@@ -474,6 +475,29 @@ test "a plant that was saved with no count keeps its suspects, and is counted fr
   })
 }
 
+// ## Caution that ends in steady air
+
+test "a restart neither loses the count towards opening nor adds to it" {
+  hall =
+    json.encode(Layout { ..layout.standard(), room: layout.RoomRating { cubic_metres: 20_000 } })
+  settings = ["--listen", "127.0.0.1:8090", "--speed", "3600", "--layout", "hall.json"]
+  scenarios.run(main, settings: settings, files: [("hall.json", hall)], () => {
+    wait(1.2s)
+    expect set("drill", controller, 1, 0) and set("drill", controller, spill_register, 1_400)
+    wait(1s)
+    expect set("drill", controller, 1, 1)
+    wait(2s)
+    expect input("drill", controller, 7) == 14_400
+
+    if each(true, false) { kill() } else { power_loss() }
+    wait(10m)
+    (speed, supply) = each((1_050, 1), (1_051, 0))
+    start(["--listen", "127.0.0.1:8090", "--speed", "{speed}"])
+    wait(1.2s)
+    expect inputs("after", controller, 3, 5) == [supply, 0, 0, 0, 14_400 + speed]
+  })
+}
+
 // ## Data from just after a reset
 
 // A build whose lockout alarm lingered saved this at 600. Both alarms had been acknowledged and the
@@ -502,5 +526,13 @@ test "a lockout that comes before that judging is still raised anew" {
     expect inputs("a", controller, 12, 6) == [3, 1, 2, 1, 0, 6]
     expect inputs("a", controller, 1_035, 4) == [600, 255, 0, 2]
     expect inputs("a", controller, 1_043, 4) == [600, 255, 0, 1]
+  })
+}
+
+test "a cautious supply that an older build saved counts its hour from 0" {
+  (speed, supply) = each((3_599, 1), (3_600, 0))
+  with_old_reset(speed, () => {
+    wait(1.2s)
+    expect inputs("a", controller, 3, 5) == [supply, 0, 0, 0, 600 + speed]
   })
 }

@@ -413,6 +413,44 @@ test "a held vessel that leaks gets no more than its part of a tenth of the supp
   expect recovery_time(edit plant, deadline: 36_000) == 34_075
 }
 
+// ## Caution that ends in steady air
+
+test "one failed vessel doesn't keep a requested fill waiting, or let sound vessels run low" {
+  set_time_limit(120s)
+  var plant = after_an_hour(in_room(100))
+  set(edit plant, 3, 1, [5_000])
+  while plant.seconds < 1_728_000 {
+    if plant.seconds == 86_400 { set(edit plant, 4, 2, [1]) }
+    plant.run_for(1)
+    if plant.seconds == 93_480 { expect not is_fill_finished(plant, 4) }
+    if plant.seconds == 93_481 { expect is_fill_finished(plant, 4) }
+    expect plant.vessels.all(vessel => vessel.rating.address == 3 or not vessel.is_below_minimum())
+  }
+}
+
+test "a cautious supply opens after an hour at 20.0%, which a spill starts again" {
+  var plant = after_an_hour(in_room(20_000))
+  set(edit plant, 255, 1, [0, 1_400])
+  run_until(edit plant, 7_200)
+  set(edit plant, 255, 1, [1])
+  run_until(edit plant, 11_851)
+  expect oxygen_reading(plant) == 1_999
+  run_until(edit plant, 11_852)
+  expect oxygen_reading(plant) == 2_000
+
+  run_until(edit plant, 14_400)
+  is_spilled = each(false, true)
+  if is_spilled {
+    set(edit plant, 255, 2, [100])
+    expect oxygen_reading(plant) == 1_996
+  }
+
+  run_until(edit plant, if is_spilled { 20_223 } else { 15_450 })
+  expect inputs(plant, 255, 3) == [1]
+  plant.run_for(1)
+  expect is_supply_open(plant)
+}
+
 // ## Any session on any plant
 
 type Position = Int where 0 <= it < 3
