@@ -23,11 +23,12 @@
 - The protocol is Modbus TCP, and anyone who can connect may reset a lockout.
 - A lockout overrides a vessel below its minimum, even if it runs dry.
 - Vessels below their minimum chill their branches all at once, under the throttle.
+- The hour that ends caution starts from 0 after a reset, however long the air was good during the lockout. A reset with no lockout, or a spill that leaves the oxygen at 20.0% or more, doesn't start it again.
 - A group in a small room is throttled, and doesn't give up. No layout is refused for the size of its room or the speed of its supply.
 - An open lid or a dry vessel is no reason to suspect insulation. Each has an alarm of its own.
 - Within a second, valves draw in the layout's order. Whether one is throttled depends on the warmth that those before it have left in its pipe.
 - A new plant has full vessels, a warm pipe and fresh air.
-- Simulated time stands still while the server is down or can't save. Reads then show the last saved plant, so a monitor should watch the controller's clock. It can restart on a full disk, but exits with 1 if it starts on one that can't sync. It also exits with 1, and loses nothing, if the disk is full when it first opens data from before there were alarms or gross losses.
+- Simulated time stands still while the server is down or can't save. Reads then show the last saved plant, so a monitor should watch the controller's clock. It can restart on a full disk, but exits with 1 if it starts on one that can't sync. It also exits with 1, and loses nothing, if the disk is full when it first opens data from a build that saved less than this one does.
 - A saved plant is never replaced. Starting it with a different `--layout` exits with 2, and starting it with none uses the saved one.
 - A write of several registers happens whole or not at all, and is confirmed once it's on disk. After exception 4 or no reply, it may or may not have happened.
 - A connection is closed after a header that isn't Modbus, or an hour of silence.

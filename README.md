@@ -51,8 +51,10 @@ The pipe is a trunk with branches, and open valves share the supply equally, apa
 1. **Below 19.5% oxygen, the supply is locked out** until it's reset.
 2. **A pipe is chilled only as fast as the room clears the gas.** That throttles valves, and doesn't change which are open.
 3. **Vessels below their minimum share the supply,** however warm their pipe is. No other gets any, unless it's held.
-4. **Below 20.0% oxygen, the supply is cautious** until that's back to 20.4%. Fills go on through cold branches, but no warm one is chilled.
+4. **Below 20.0% oxygen, the supply is cautious** until that's back to 20.4%, or has been at least 20.0% for an hour. Fills go on through cold branches, but no warm one is chilled.
 5. **Otherwise the group is filled to the top,** chilling one branch at a time.
+
+That hour is 3600 seconds running that end with the supply cautious and oxygen at 20.0% or more. Any fall below 20.0%, even by a spill between seconds, starts the count again, and no second of a lockout counts. The count is saved with the plant.
 
 Chilling may take the oxygen down to a *floor*, which is 20.0% while the supply is open and no vessel is below its minimum, and otherwise 19.7%. A second's *limit* is the most liquid whose gas, by itself, would leave the oxygen at or above the floor, and each open valve that isn't held has an equal *part* of that. A valve whose share of the supply would spend more than its part on chilling draws only its part, which may be nothing. So even a vessel below its minimum may wait for air, but a pipe with no warmth left is never throttled. Boil-off and spills can still trip the lockout.
 
@@ -188,12 +190,12 @@ The rules about the saved plant's lockout, layout and clock are also checked at 
 - Outside a lockout, the vessels that begin a second below their minimum have their valves open. They share the whole limit, and all of the supply that held vessels don't draw, which is at least nine tenths. Each that isn't throttled gets an equal share of that, rounded down, less at most what it takes to chill its own pipe, or else is filled to the top.
 - Meanwhile each held vessel gets what it lost in the last second, up to its part of a tenth of the supply. No liquid goes to any other vessel that has its minimum, even while the low ones wait for air.
 - Outside a lockout, a pipe with no warmth left never warms while it has a vessel in the group.
-- The supply is never open below 20.0% oxygen, and doesn't open again before 20.4%. A cautious supply chills no warm branch, except one with a vessel below its minimum.
+- The supply is never open below 20.0% oxygen. A cautious one opens at 20.4%, or in the 3600th second running at 20.0% or more, and never sooner. A cautious supply chills no warm branch, except one with a vessel below its minimum.
 - A vessel in the group that isn't full gets liquid, or a colder pipe, in each second that its branch is cold, unless there's a lockout, a vessel is below its minimum, or its valve is throttled to nothing.
 
 These rules cover one second at a time. That fills finish, and that low vessels recover for one chill of the pipe, are only tested, in rooms with air enough for that.
 
-Who joins the group, the order in which it chills its branches, how long a request waits and what grouping saves are only tested.
+That the count towards opening survives restarts, and that older data starts it from 0, are only tested. Who joins the group, the order in which it chills its branches, how long a request waits and what grouping saves are only tested.
 
 **The throttle**
 

@@ -210,6 +210,9 @@ fn Plant.tick(edit self) {
   // All the gas from chilling and boil-off goes into the room's air.
   claim @room.oxygen == before.room.oxygen_after_second(@boiled_since(before))
 
+  // The second counts once towards the end of caution, if the air allows.
+  claim @room.has_counted_second(before.room)
+
   grouping.extend_group(edit @vessels, @pipe)
   settings = valves.decide(@vessels, @pipe, @room.supply, @layout.flow())
   sharing_count = settings.count(valve => valve is :sharing)

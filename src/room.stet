@@ -10,10 +10,15 @@ const caution_oxygen = 200_000_000
 const lowest_floor = 197_000_000
 const low_oxygen = 195_000_000
 
+// Caution also ends once the oxygen has stayed at 20.0% or more for this long.
+const steady_time = hour
+
 // Liquid nitrogen takes this many times its volume as a gas at room temperature.
 const expansion = 694
 
 pub type Oxygen = Int where 0 <= it <= fresh_oxygen
+
+type SteadyTime = Int where 0 <= it < steady_time
 
 // A percentage of the room's rated air changes.
 pub type Ventilation = Int where 0 <= it <= 100
@@ -30,6 +35,7 @@ pub type Room {
   pub readonly oxygen: Oxygen = fresh_oxygen,
   pub readonly ventilation: Ventilation = 100,
   pub readonly supply: Supply = :open,
+  steady_seconds: SteadyTime = 0,  // counted towards the end of caution
 }
   // There's never a moment when oxygen is below 19.5% and the supply isn't locked out.
   claim @oxygen >= 195_000_000 or @supply is :locked_out
@@ -38,9 +44,16 @@ pub type Room {
   claim @oxygen >= 200_000_000 or @supply is not :open
   claim @oxygen < 204_000_000 or @supply is not :cautious
 
-  // It only opens at 20.4%, and is only held back or locked out once the oxygen has really fallen.
+  // Any fall below 20.0% starts the count again, and nothing is counted during a lockout.
+  claim @steady_seconds == 0 or (@supply is :cautious and @oxygen >= 200_000_000)
+
+  // It only opens at 20.4% or as the count ends, and is only held back or locked out once the
+  // oxygen has really fallen.
   claim every method {
-    (old @supply is :open or @supply is not :open or @oxygen >= 204_000_000)
+    (old @supply is :open
+        or @supply is not :open
+        or @oxygen >= 204_000_000
+        or old @steady_seconds == 3_599)
       and (old @supply is not :open or @supply is :open or @oxygen < 200_000_000)
       and (old @is_locked_out() or not @is_locked_out() or @oxygen < 195_000_000)
   }
@@ -74,6 +87,10 @@ pub fn Room.apply(edit self, command: RoomCommand) {
   claim if old @is_locked_out() and command is not :reset { @is_locked_out() }
   claim if command is :reset and old @oxygen >= 195_000_000 { succeeds and not @is_locked_out() }
 
+  // No command opens the supply below 20.4%, or changes a count that's still running.
+  claim old @supply is :open or @supply is not :open or @oxygen >= 204_000_000
+  claim @steady_seconds == old @steady_seconds or @oxygen < 200_000_000
+
   // All of a spill goes into the air, and no other command changes the oxygen.
   claim @oxygen
     == if command is :spill(liquid) { (old self).diluted(old @oxygen, liquid) } else { old @oxygen }
@@ -91,6 +108,7 @@ pub fn Room.apply(edit self, command: RoomCommand) {
 // `boiled` is all the liquid that turned to gas in this second.
 pub fn Room.tick(edit self, boiled: Size) {
   claim @oxygen == (old self).oxygen_after_second(boiled)
+  claim @has_counted_second(old self)
 
   // With the fans off, no amount of gas is too small to lower the oxygen.
   claim if @ventilation == 0 and boiled > 0 and old @oxygen > 0 { @oxygen < old @oxygen }
@@ -98,6 +116,14 @@ pub fn Room.tick(edit self, boiled: Size) {
   shortfall = fresh_oxygen - @oxygen
   recovered = (shortfall * @rating.air_changes_per_hour * @ventilation).ceil_div(100 * hour)
   @set_oxygen(@evaporate_into(@oxygen + recovered, boiled))
+  if @supply is :cautious and @oxygen >= caution_oxygen {
+    if @steady_seconds + 1 < steady_time {
+      @steady_seconds += 1
+    } else {
+      @supply = :open
+      @steady_seconds = 0
+    }
+  }
 }
 
 // The gas mixes evenly with the air, and pushes as much of the mixture out of the room.
@@ -114,6 +140,7 @@ fn Room.air(self) -> Int { @rating.cubic_metres * 1_000 * litre }
 fn Room.set_oxygen(edit self, oxygen: Oxygen) {
   @supply = next_supply(@supply, oxygen)
   @oxygen = oxygen
+  if @supply is not :cautious or oxygen < caution_oxygen { @steady_seconds = 0 }
 }
 
 // Caution ends at a higher level than it begins, so that the valves don't chatter.
@@ -129,6 +156,17 @@ fn next_supply(supply: Supply, oxygen: Oxygen) -> Supply {
 pub spec fn Room.oxygen_after_second(self, boiled: Int) -> Int {
   percent_per_hour = @rating.air_changes_per_hour * @ventilation
   @diluted(@oxygen + ((209_000_000 - @oxygen) * percent_per_hour).ceil_div(360_000), boiled)
+}
+
+// A second that ends with the supply cautious at 20.0% or more adds one to the count, and the
+// 3600th opens the supply.
+pub spec fn Room.has_counted_second(self, earlier: Room) -> Bool {
+  if earlier.supply is not :cautious or not (200_000_000 <= @oxygen < 204_000_000) {
+    return @steady_seconds == 0
+  }
+
+  if earlier.steady_seconds == 3_599 { return @supply is :open }
+  @supply is :cautious and @steady_seconds == earlier.steady_seconds + 1
 }
 
 pub spec fn Room.floor(self, has_low_vessel: Bool) -> Int {
