@@ -392,14 +392,11 @@ test "whatever fails, an acknowledgement is saved along with its event, or neith
   })
 }
 
-// A build with no alarms saved this, an hour after a spill and the opening of vessel 8's lid.
-const before_alarms = embed "before_alarms/"
-
-test "a plant that was saved before there were alarms has none, and is judged from then on" {
-  paths = before_alarms.map(((name, _)) => "data/{name}")
-  files = List.filled_by(paths.size, i => (paths[i][..], before_alarms[i].1))
+fn with_old_data(saved: [(Str, [u8])], speed: Int, scenario: fn()) {
+  paths = saved.map(((name, _)) => "data/{name}")
+  files = List.filled_by(paths.size, i => (paths[i][..], saved[i].1))
   scenarios.run(main, autostart: false, files: files, () => {
-    settings: List<Text> = ["--listen", "127.0.0.1:8090", "--speed", "700"]
+    settings: List<Text> = ["--listen", "127.0.0.1:8090", "--speed", "{speed}"]
 
     // The store has to record the new types, so this first start needs room on the disk.
     if each(false, true) {
@@ -411,6 +408,15 @@ test "a plant that was saved before there were alarms has none, and is judged fr
     }
 
     start(settings)
+    scenario()
+  })
+}
+
+// A build with no alarms saved this, an hour after a spill and the opening of vessel 8's lid.
+const before_alarms = embed "before_alarms/"
+
+test "a plant that was saved before there were alarms has none, and is judged from then on" {
+  with_old_data(before_alarms, speed: 700, () => {
     expect inputs("a", controller, 3, 5) == [locked_out, 0, 0, 0, 3_600]
     expect inputs("a", controller, 12, 6) == [0, 0, 0, 0, 0, 0]
     expect inputs("a", 8, 11, 2) == [0, 0]
@@ -451,19 +457,7 @@ test "a restart neither loses the count towards a gross loss nor adds to it" {
 const before_gross_loss = embed "before_gross_loss/"
 
 test "a plant that was saved with no count keeps its suspects, and is counted from then on" {
-  paths = before_gross_loss.map(((name, _)) => "data/{name}")
-  files = List.filled_by(paths.size, i => (paths[i][..], before_gross_loss[i].1))
-  scenarios.run(main, autostart: false, files: files, () => {
-    settings: List<Text> = ["--listen", "127.0.0.1:8090", "--speed", "700"]
-    if each(false, true) {
-      set_disk_fault(:full)
-      since = checkpoint()
-      start(settings)
-      expect since.exit_codes() == [1]
-      set_disk_fault(:ok)
-    }
-
-    start(settings)
+  with_old_data(before_gross_loss, speed: 700, () => {
     expect input("a", controller, 7) == 11_000
     expect inputs("a", controller, 200, 3) == [4, 0, 0]
 
@@ -504,15 +498,8 @@ test "a restart neither loses the count towards opening nor adds to it" {
 // supply reset at 500, and since then it had been cautious, with oxygen just over 20.0%.
 const just_reset = embed "just_reset/"
 
-fn with_old_reset(speed: Int, scenario: fn()) {
-  paths = just_reset.map(((name, _)) => "data/{name}")
-  files = List.filled_by(paths.size, i => (paths[i][..], just_reset[i].1))
-  settings: List<Text> = ["--listen", "127.0.0.1:8090", "--speed", "{speed}"]
-  scenarios.run(main, settings: settings, files: files, scenario)
-}
-
 test "a lockout alarm that an older build left active clears at the first judging" {
-  with_old_reset(speed: 1, () => {
+  with_old_data(just_reset, speed: 1, () => {
     expect inputs("a", controller, 12, 6) == [3, 0, 2, 0, 0, 4]
     wait(1.2s)
     expect inputs("a", controller, 12, 6) == [2, 0, 1, 0, 0, 5]
@@ -521,7 +508,7 @@ test "a lockout alarm that an older build left active clears at the first judgin
 }
 
 test "a lockout that comes before that judging is still raised anew" {
-  with_old_reset(speed: 1, () => {
+  with_old_data(just_reset, speed: 1, () => {
     expect set("a", controller, spill_register, 50)
     expect inputs("a", controller, 12, 6) == [3, 1, 2, 1, 0, 6]
     expect inputs("a", controller, 1_035, 4) == [600, 255, 0, 2]
@@ -531,7 +518,7 @@ test "a lockout that comes before that judging is still raised anew" {
 
 test "a cautious supply that an older build saved counts its hour from 0" {
   (speed, supply) = each((3_599, 1), (3_600, 0))
-  with_old_reset(speed, () => {
+  with_old_data(just_reset, speed, () => {
     wait(1.2s)
     expect inputs("a", controller, 3, 5) == [supply, 0, 0, 0, 600 + speed]
   })
