@@ -46,7 +46,7 @@
 - At or under the floor, any warmth at all stops a fill, even on a branch that counts as cold. If boil-off holds the oxygen there, a vessel below its minimum can run dry without a lockout, though it raises its alarms.
 - A write's registers take effect in order. So an acknowledgement in the same write as a spill is logged with the oxygen after the spill, and no write can acknowledge an alarm that its own judging raises.
 - Starting the server judges nothing. A new plant, or one saved before there were alarms, is first judged after its next second or write, and a lid or a fill is timed from then.
-- A build from before there were alarms or gross losses refuses this build's data, so going back to one takes a backup.
+- An older build may refuse this build's data, so going back always takes a backup. Whether it refuses depends on the plant's state, so a trial that works proves nothing.
 - An older build's data can have the lockout alarm active after a reset. The first judging clears it. If that judging finds a new lockout, it's cleared just before and then raised anew, and both events have the new oxygen.
 - An alarm that clears and is raised again before it's acknowledged logs each raising, and one acknowledgement covers them all.
 - The log drops its oldest event even if no monitor has read it, or its alarm is unacknowledged. An event's slot goes by its whole number, even once the number's registers have rolled over.
