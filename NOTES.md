@@ -1,7 +1,7 @@
 # Notes
 
 ## Open questions
-- Should a gross loss be singled out while a lid is open or settling? The ticket goes by all the liquid that's lost, but an open lid alone makes that 900% of the rating, so it would accuse a sound vessel, against rule 4. Rule 4 is kept: as with hours of evidence, no second counts while the lid is open or for 15 minutes after. So a vacuum that fails then is singled out up to 20 minutes after the lid is closed. To be sooner, the controller would have to trust an estimate of the lid's share, and subtract it.
+None.
 
 ## Rules that must always hold
 1. Low room oxygen closes the supply, and no nitrogen is drawn while it's closed.
@@ -43,7 +43,7 @@
 - Gas rounds the oxygen down to a whole part per billion each second. So with the fans off, a trace of boil-off in a large room lowers it faster than it really would, by up to 0.009 percentage points a day.
 - A vessel can be held from the very second in which it joins the group. One whose pipe has any warmth isn't held, even on a branch that counts as cold, so it waits and its branch warms.
 - A held vessel that loses more than its part of a tenth of the supply still falls, and shares with the low vessels whenever it's below its minimum.
-- At or under the floor, any warmth at all stops a fill, even on a branch that counts as cold. If boil-off holds the oxygen there, a vessel below its minimum can run dry without a lockout, though it raises its alarms.
+- At or under the floor, any warmth at all stops a fill, even on a branch that counts as cold.
 - A write's registers take effect in order. So an acknowledgement in the same write as a spill is logged with the oxygen after the spill, and no write can acknowledge an alarm that its own judging raises.
 - Starting the server judges nothing. A new plant, or one saved before there were alarms, is first judged after its next second or write, and a lid or a fill is timed from then.
 - An older build may refuse this build's data, so going back always takes a backup. Whether it refuses depends on the plant's state, so a trial that works proves nothing.

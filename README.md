@@ -58,6 +58,8 @@ That hour is 3600 seconds running that end with the supply cautious and oxygen a
 
 Chilling may take the oxygen down to a *floor*, which is 20.0% while the supply is open and no vessel is below its minimum, and otherwise 19.7%. A second's *limit* is the most liquid whose gas, by itself, would leave the oxygen at or above the floor, and each open valve that isn't held has an equal *part* of that. A valve whose share of the supply would spend more than its part on chilling draws only its part, which may be nothing. So even a vessel below its minimum may wait for air, but a pipe with no warmth left is never throttled. Boil-off and spills can still trip the lockout.
 
+**A room with too little air can run a vessel dry without a lockout,** since its pipe can't be chilled in time. The vessel raises its alarms.
+
 While any vessel is below its minimum, outside a lockout, a vessel is *held* if it's in the group, has its minimum, and has no warmth at all in its trunk or branch as the second begins. It draws what it lost in the last second, but at most an equal part of a tenth of the supply, rounded down. That keeps its level, and saves chilling its pipe again. Its valve counts as open and is never throttled. The low vessels share the rest of the supply, and the whole limit.
 
 A valve that draws nothing lets its pipe warm, but any flow at all keeps it from warming. That flatters a very small room, where a real pipe would warm faster than such a trickle could chill it.
@@ -69,6 +71,8 @@ Over 60 days, the default plant spends 180 litres on chilling, where filling eac
 Insulation is suspect after three hours of evidence in a row that each average over 150% of the rated boil-off, and one hour within that limit clears it. Nothing is evidence while the lid is open or for 15 minutes after. Fills are metered, so they hide nothing. A dry vessel gives evidence only while it boils off a fill at over that limit.
 
 A vessel's loss is *gross* once the liquid that it really lost has been over 500% of its rating for 300 seconds, and one second at or under that starts the count again. The vessel is then suspect at once, as if it had had three bad hours. The hours carry on as before, but none clears it while its loss is gross. A second with the lid open or settling doesn't add to the count, so a lid can put this off until 20 minutes after it's closed. The count is saved with the plant.
+
+**A lid in constant use can hide a lost vacuum, and hold back the reserve alarm, for as long as that goes on.** It only has to be left open, or opened every 15 minutes.
 
 ## Alarms
 

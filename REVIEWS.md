@@ -1,5 +1,7 @@
 # Reviews
 
+Each review describes the commit that it names. The ticket "Low vessels that never recover, and three more faults" has since dealt with the bugs in the two of 2027-01-08, and settled all of their questions.
+
 ## 2027-01-08, of commit 0d1bfd6
 
 One bug was found. Everything below was seen in the built server, over Modbus. Times are the controller's clock.
