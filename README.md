@@ -192,7 +192,7 @@ The rules about the saved plant's lockout, layout and clock are also checked at 
 **Fills**
 
 - Outside a lockout, the vessels that begin a second below their minimum have their valves open. They share the whole limit, and all of the supply that held vessels don't draw, which is at least nine tenths. Each that isn't throttled gets an equal share of that, rounded down, less at most what it takes to chill its own pipe, or else is filled to the top.
-- Meanwhile each held vessel gets what it lost in the last second, up to its part of a tenth of the supply. No liquid goes to any other vessel that has its minimum, even while the low ones wait for air.
+- Meanwhile each held vessel gets what it lost in the last second, up to its part of a tenth of the supply, or else is filled to the top. No liquid goes to any other vessel that has its minimum, even while the low ones wait for air.
 - Outside a lockout, a pipe with no warmth left never warms while it has a vessel in the group.
 - The supply is never open below 20.0% oxygen. A cautious one opens at 20.4%, or in the 3600th second running at 20.0% or more, and never sooner. A cautious supply chills no warm branch, except one with a vessel below its minimum.
 - A vessel in the group that isn't full gets liquid, or a colder pipe, in each second that its branch is cold, unless there's a lockout, a vessel is below its minimum, or its valve is throttled to nothing.
