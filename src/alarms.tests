@@ -35,6 +35,27 @@ test "a lid's alarm clears by itself, and is listed until it's acknowledged" {
   expect monitor.inputs(255, 1_000, 8) == [0, 1, 0, 4_200, 8, 2, 1, 694]
 }
 
+test "an alarm that's raised twice is logged twice, and one acknowledgement covers both" {
+  var monitor = Monitor()
+  for (clock, is_open) in [(3_600, 1), (4_500, 0), (5_400, 1), (6_300, 0)] {
+    monitor.run_until(clock)
+    monitor.set(8, 0, [is_open])
+  }
+
+  monitor.run_until(7_199)
+  expect monitor.inputs(8, 11, 2) == [0, 4]
+  monitor.run_until(7_200)
+  monitor.set(8, 3, [4])
+  expect monitor.inputs(8, 11, 2) == [0, 0]
+  expect monitor.log() == [
+    (1, 4_200, 8, 2, 1, 694),
+    (2, 4_800, 8, 2, 2, 692),
+    (3, 6_000, 8, 2, 1, 688),
+    (4, 6_600, 8, 2, 2, 685),
+    (5, 7_200, 8, 2, 3, 684),
+  ]
+}
+
 test "a spill's alarms are raised after its whole write, and acknowledging ends no lockout" {
   var monitor = after_an_hour()
   monitor.set(255, 2, [100, 3])
@@ -69,6 +90,56 @@ test "a lid can keep the reserve alarm active, but can't raise it" {
   monitor.run_until(5_900)
   expect monitor.inputs(8, 11, 2) == [48, 48]
   expect monitor.log() == [(1, 4_800, 8, 5, 1, 660), (2, 5_100, 8, 4, 1, 651)]
+}
+
+test "a lid that's opened every 15 minutes hides a lost vacuum, but not a short reserve" {
+  var monitor = after_an_hour()
+  monitor.set(3, 1, [2_000])
+  for clock in 3_600..=31_500 by 900 {
+    monitor.run_until(clock)
+    monitor.set(3, 0, [1])
+    monitor.set(3, 0, [0])
+  }
+
+  monitor.run_until(32_699)
+  expect monitor.inputs(3, 7) == [0]
+  monitor.run_until(32_700)
+  expect monitor.inputs(3, 7) == [1]
+  expect monitor.log() == [(1, 22_500, 3, 5, 1, 2_399), (2, 32_700, 3, 4, 1, 2_079)]
+}
+
+test "fills that wait out a lockout raise their alarms, and can't be withdrawn from the group" {
+  var monitor = after_an_hour()
+  monitor.set(255, 2, [100])
+  for unit in [4, 7] { monitor.set(unit, 2, [1]) }
+  monitor.run_until(7_200)
+  monitor.set(7, 2, [0])
+  monitor.run_until(18_000)
+  monitor.set(255, 0, [1])
+  expect monitor.counter(8) == 0 and monitor.counter(10) == 0
+
+  monitor.run_until(21_600)
+  expect monitor.holdings(4, 2) + monitor.holdings(7, 2) == [0, 0]
+  expect monitor.counter(10) == 26
+  expect monitor.log()[2..] == [
+    (3, 14_400, 4, 3, 1, 1_191),
+    (4, 14_400, 7, 3, 1, 495),
+    (5, 18_000, 255, 0, 2, 2_088),
+    (6, 18_300, 255, 1, 2, 2_024),
+    (7, 18_423, 4, 3, 2, 1_199),
+    (8, 18_466, 7, 3, 2, 499),
+  ]
+}
+
+test "a room with too little air runs a vessel dry without a lockout, and that raises its alarm" {
+  set_time_limit(120s)
+  room = RoomRating { cubic_metres: 30, air_changes_per_hour: 1 }
+  var monitor = Monitor(Layout { ..layout.standard(), room })
+  monitor.run_until(1_296_000)
+  expect monitor.inputs(255, 2, 3) == [1_970, 1, 4]
+  expect monitor.counter(8) == 0 and monitor.counter(10) == 16
+  expect monitor.log().last() == (16, 1_209_608, 8, 1, 1, 0)
+  expect not monitor.log().any(entry => entry is (_, _, 255, 0, _, _))
 }
 
 fn hall_with(addresses: [Int]) -> Layout {

@@ -41,6 +41,12 @@ test "a lid that's left open shortens the reserve" {
   expect inputs(plant, 7, 4, 2) == [444, 311]
 }
 
+test "a reserve that's too long for its register reads 65535" {
+  branch = layout.Branch { chill_litres: 4, vessels: [rated(1, 300, 100, 1_000)] }
+  plant = after_an_hour(layout.Layout { branches: [branch] })
+  expect inputs(plant, 1, 0, 6) == [2_999, 3_000, 1_000, 1, 65_535, 47_990]
+}
+
 test "the controller lists the failing vessels, and not one whose lid is open" {
   var plant = standard_plant()
   set(edit plant, 1, 0, [1, 100])
@@ -363,7 +369,8 @@ test "in a crowded room that nobody touches, no vessel runs dry" {
   expect delivered_litres(plant) == 1_062 and chilling_litres(plant) == 1_133
 }
 
-test "a held vessel keeps its level and its cold pipe, and reads as filling" {
+// Both vessels run low in a lockout. Vessel 1 soon recovers, while vessel 2's pipe takes hours.
+fn reset_with_a_long_branch() -> Plant {
   branches = [lone_vessel_branch(1, chill_litres: 4), lone_vessel_branch(2, chill_litres: 40)]
   var plant = after_an_hour(layout.Layout { ..in_room(30), branches })
   set(edit plant, 255, 2, [15])
@@ -372,6 +379,11 @@ test "a held vessel keeps its level and its cold pipe, and reads as filling" {
   set_every_heat_leak(edit plant, 100)
   run_until(edit plant, 28_800)
   set(edit plant, 255, 0, [1])
+  plant
+}
+
+test "a held vessel keeps its level and its cold pipe, and reads as filling" {
+  var plant = reset_with_a_long_branch()
   for clock in [36_000, 39_600] {
     run_until(edit plant, clock)
     expect inputs(plant, 255, 4, 2) == [1, 2]
@@ -382,6 +394,21 @@ test "a held vessel keeps its level and its cold pipe, and reads as filling" {
   expect recovery_time(edit plant, deadline: 46_800) == 41_234
   run_until(edit plant, 46_800)
   expect chilling_litres(plant) == 56
+}
+
+test "a held vessel keeps its level with its lid open, and isn't suspected for that" {
+  var plant = reset_with_a_long_branch()
+  run_until(edit plant, 36_000)
+  set(edit plant, 1, 0, [1])
+  for clock in [37_800, 39_600] {
+    run_until(edit plant, clock)
+    expect inputs(plant, 1, 0) + inputs(plant, 1, 4) == [150, 133]
+    expect inputs(plant, 1, 7, 4) == [0, 0, 3, 0]
+  }
+
+  run_until(edit plant, 46_800)
+  expect low_vessels(plant) == 0
+  expect delivered_litres(plant) == 78 and chilling_litres(plant) == 56
 }
 
 test "a held vessel that leaks gets no more than its part of a tenth of the supply" {
@@ -449,6 +476,39 @@ test "a cautious supply opens after an hour at 20.0%, which a spill starts again
   expect inputs(plant, 255, 3) == [1]
   plant.run_for(1)
   expect is_supply_open(plant)
+}
+
+test "neither a needless reset nor a spill that leaves 20.0% starts that hour again" {
+  var plant = after_an_hour(in_room(20_000))
+  set(edit plant, 255, 1, [0, 1_400])
+  run_until(edit plant, 7_200)
+  set(edit plant, 255, 1, [1])
+  run_until(edit plant, 14_400)
+  set(edit plant, 255, 0, [1])
+  set(edit plant, 255, 2, [10])
+  expect oxygen_reading(plant) == 2_002
+
+  run_until(edit plant, 15_450)
+  expect inputs(plant, 255, 3) == [1]
+  run_until(edit plant, 15_451)
+  expect is_supply_open(plant)
+}
+
+test "that hour starts at the reset, however long the air was good during the lockout" {
+  var plant = after_an_hour(in_room(20_000))
+  set(edit plant, 255, 1, [0, 2_500])
+  run_until(edit plant, 7_200)
+  set(edit plant, 255, 1, [100])
+  run_until(edit plant, 7_800)
+  set(edit plant, 255, 1, [0])
+  expect inputs(plant, 255, 2, 2) == [2_028, 2]
+
+  run_until(edit plant, 14_400)
+  set(edit plant, 255, 0, [1])
+  run_until(edit plant, 17_999)
+  expect inputs(plant, 255, 2, 2) == [2_028, 1]
+  run_until(edit plant, 18_000)
+  expect inputs(plant, 255, 2, 2) == [2_028, 0]
 }
 
 // ## Any session on any plant
