@@ -50,8 +50,10 @@ pub fn Plant.suspects(self) -> List<Address> {
   @vessels.filter(vessel => vessel.evidence.is_suspect()).map(vessel => vessel.rating.address)
 }
 
-pub fn Plant.open_valves(self) -> List<Bool> {
-  valves.decide(@vessels, @pipe, @room.supply, @layout.flow()).map(valve => valve.is_open())
+// Each vessel's valve, for the group as it stands. A second begins by taking in any newcomers, so a
+// monitor only sees their valves open once that second is over.
+pub fn Plant.valves(self) -> List<Valve> {
+  valves.decide(@vessels, @pipe, @room.supply, @layout.flow())
 }
 
 pub fn Plant.command_vessel(edit self, index: Size, command: VesselCommand) {
@@ -87,8 +89,9 @@ pub fn Plant.run_for(edit self, seconds: Size) {
 // shares of the rest of the supply, and equal parts of the chilling that the room's air can take.
 fn Plant.tick(edit self) {
   spec before = old self
-  spec group = before.with_newcomers()
-  spec sharing = before.sharing(before.next_valves(), before.chilling_limit())
+  spec ready = before.with_newcomers()
+  spec group = ready.vessels
+  spec sharing = before.sharing(ready.valves(), before.chilling_limit())
 
   claim @vessels.size == before.vessels.size
 
@@ -213,12 +216,13 @@ fn Plant.tick(edit self) {
   // The second counts once towards the end of caution, if the air allows.
   claim @room.has_counted_second(before.room)
 
-  grouping.extend_group(edit @vessels, @pipe)
-  settings = valves.decide(@vessels, @pipe, @room.supply, @layout.flow())
-  sharing_count = settings.count(valve => valve is :sharing)
-  rest = @layout.flow() - settings.sum(valve => valve.trickle())
-  share = if sharing_count > 0 { rest / sharing_count } else { 0 }
-  part = if sharing_count > 0 { @chilling_limit() / sharing_count } else { 0 }
+  @take_in_newcomers()
+  division = valves.divide(@valves(), @layout.flow(), @room, @vessels)
+  spec settings = division.valves
+  spec share = division.share
+  spec part = division.part
+  spec sharing_count = settings.count(valve => valve is :sharing)
+  spec rest = @layout.flow() - settings.sum(valve => valve.trickle())
   prove settings == sharing.valves
   prove if is_urgent {
     every index, vessel in before.vessels {
@@ -313,14 +317,9 @@ fn Plant.tick(edit self) {
     invariant @blames_no_sound_vessel_since(before)
 
     var inflow = 0
-    if settings[index].is_open() {
+    if division.valves[index].is_open() {
       branch = @vessels[index].branch
-      sent = if settings[index] is :holding(trickle) {
-        trickle
-      } else {
-        valves.throttle(share, part, @pipe.chill_cost(branch))
-      }
-
+      sent = division.sent_by(index, @pipe.chill_cost(branch))
       arriving = @pipe.carry(branch, sent)
 
       // A valve shuts the moment that its vessel is full, so the rest is never drawn.
@@ -341,11 +340,7 @@ fn Plant.tick(edit self) {
   @seconds += 1
 }
 
-fn Plant.chilling_limit(self) -> Volume {
-  claim result == @room.chilling_limit(has_low_vessel: @low_count() > 0)
-
-  @room.chilling_limit(has_low_vessel: @vessels.any(vessel => vessel.is_below_minimum()))
-}
+fn Plant.take_in_newcomers(edit self) { grouping.extend_group(edit @vessels, @pipe) }
 
 // ## Terms for claims
 
@@ -364,6 +359,10 @@ spec fn is_served(vessel: Vessel, pipe: Pipe, pipe_before: Pipe) -> Bool {
 }
 
 pub spec fn Plant.low_count(self) -> Int { @vessels.count(vessel => vessel.is_below_minimum()) }
+
+spec fn Plant.chilling_limit(self) -> Volume {
+  @room.chilling_limit(has_low_vessel: @low_count() > 0)
+}
 
 spec fn Plant.oxygen_floor(self) -> Int { @room.floor(has_low_vessel: @low_count() > 0) }
 
@@ -390,16 +389,11 @@ spec fn Plant.boiled_since(self, earlier: Plant) -> Int {
   earlier.stored() + @drawn_since(earlier) - @stored()
 }
 
-// The vessels as the coming second finds them, once the group has taken in any newcomers.
-fn Plant.with_newcomers(self) -> List<Vessel> {
-  var vessels = copy @vessels
-  grouping.extend_group(edit vessels, @pipe)
-  vessels
-}
-
-// The valves in that second.
-fn Plant.next_valves(self) -> List<Valve> {
-  valves.decide(@with_newcomers(), @pipe, @room.supply, @layout.flow())
+// The plant as the coming second finds it.
+spec fn Plant.with_newcomers(self) -> Plant {
+  var plant = self
+  plant.take_in_newcomers()
+  plant
 }
 
 // How a second's supply and its limit on chilling are divided among the open valves.

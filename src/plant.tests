@@ -28,6 +28,8 @@ fn with_levels(litres: [Int], cubic_metres: layout.CubicMetres = 5_000) -> Plant
 // To the nearest litre.
 fn Plant.levels(self) -> List<Int> { @vessels.map(vessel => (vessel.level + litre / 2) / litre) }
 
+fn Plant.open_valves(self) -> List<Bool> { @valves().map(valve => valve.is_open()) }
+
 test "a vessel below its minimum is filled to the top, once the pipe is chilled" {
   var plant = with_levels([12, 120, 120])
   expect plant.open_valves() == [true, false, false]
@@ -48,7 +50,7 @@ test "vessels below their minimum share the supply, and a fill in progress gives
   expect plant.open_valves() == [true, true, false]
   plant.run_for(3 * minute)
   expect plant.levels() == [20, 16, 120]
-  expect plant.next_valves() == [:holding(litre / 10_000), :sharing, :shut]
+  expect plant.valves() == [:holding(litre / 10_000), :sharing, :shut]
   plant.run_for(20 * minute)
   expect plant.levels() == [120, 120, 120]
 }
@@ -82,7 +84,7 @@ test "the part of the limit that a cold branch doesn't need isn't passed to a wa
   var plant = with_levels([1, 120, 120], cubic_metres: 50)
   while plant.delivered == 0 { plant.run_for(1) }
   while not plant.vessels[2].is_below_minimum() { _ = plant.vessels[2].tick(0) }
-  limit = plant.chilling_limit()
+  limit = plant.room.chilling_limit(has_low_vessel: true)
   plant.run_for(1)
   expect plant.vessels[0].inflow == litre / 10
   expect plant.vented == 24 * litre + limit / 2
@@ -90,7 +92,7 @@ test "the part of the limit that a cold branch doesn't need isn't passed to a wa
 
 test "a valve is throttled only for the warmth that the valves before it have left" {
   var plant = with_levels([1, 1, 120], cubic_metres: 1)
-  part = plant.chilling_limit() / 2
+  part = plant.room.chilling_limit(has_low_vessel: true) / 2
   _ = plant.pipe.carry(0, 24 * litre - 2 * part)
   plant.run_for(1)
   expect plant.vessels.map(vessel => vessel.inflow) == [0, litre / 10 - part, 0]

@@ -188,7 +188,7 @@ fn controller_input(plant: Plant, alarms: Alarms, register: Int) -> Int? {
     2 => hundredths_of_percent(plant.room.oxygen)
     3 => supply_code(plant.room.supply)
     4 => plant.vessels.count(vessel => vessel.is_below_minimum())
-    5 => plant.open_valves().count(is_open => is_open)
+    5 => plant.valves().count(valve => valve.is_open())
     6 => high_word(plant.seconds)
     7 => low_word(plant.seconds)
     8 => high_word(plant.delivered / litre)
@@ -272,7 +272,7 @@ table FillState | code: Int {
 
 fn fill_state(plant: Plant, index: Size) -> FillState {
   vessel = plant.vessels[index]
-  if plant.open_valves()[index] {
+  if plant.valves()[index].is_open() {
     return if plant.pipe.chill_cost(vessel.branch) > 0 { :chilling } else { :filling }
   }
 

@@ -132,6 +132,8 @@ spec fn left_alone(plant: Plant, seconds: Int) -> Plant {
   if seconds <= 0 { plant } else { a_second_later(left_alone(plant, seconds - 1)) }
 }
 
+// This is only for claims, but can't be a spec function. One of those would have to prove that
+// `run_for` returns, and the plant's totals could in theory overflow.
 fn a_second_later(take plant: Plant) -> Plant {
   plant.run_for(1)
   plant

@@ -1,7 +1,7 @@
-// Decides which vessels' valves are open, and how far. Grouping only proposes fills, and this has
-// the last word.
+// Decides which vessels' valves are open, and divides the supply among them. Grouping only proposes
+// fills, and this has the last word.
 import ./pipe { Pipe }
-import ./room { Supply }
+import ./room { Room, Supply }
 import ./units { Volume }
 import ./vessel { Vessel }
 
@@ -14,6 +14,8 @@ pub fn Valve.is_open(self) -> Bool { self is not :shut }
 pub fn Valve.trickle(self) -> Volume {
   if self is :holding(trickle) { trickle } else { 0 }
 }
+
+// ## Which valves open
 
 // Returns each vessel's valve. `flow` is what the supply gives in a second.
 pub fn decide(vessels: [Vessel], pipe: Pipe, supply: Supply, flow: Volume) -> List<Valve> {
@@ -97,12 +99,6 @@ fn can_hold(vessel: Vessel, pipe: Pipe) -> Bool {
     and pipe.chill_cost(vessel.branch) == 0
 }
 
-// What a sharing valve sends down the pipe: its `share` of the supply, unless that would spend more
-// than its `part` of the room's limit on chilling.
-pub fn throttle(share: Volume, part: Volume, chill_cost: Size) -> Volume {
-  if min(share, chill_cost) > part { part } else { share }
-}
-
 // A group chills one branch at a time, coldest first. With several at once, they would split what
 // the room's air can take, and the first liquid would be slower to get through.
 fn branch_to_chill(vessels: [Vessel], pipe: Pipe) -> Size? {
@@ -117,6 +113,32 @@ fn branch_to_chill(vessels: [Vessel], pipe: Pipe) -> Size? {
   }
 
   coldest
+}
+
+// ## What each valve sends
+
+// One second's valves. Each one that's sharing has the same `share` of the supply, and the same
+// `part` of the room's limit on chilling.
+pub data Division { valves: List<Valve>, share: Volume, part: Volume }
+
+// The held valves' trickles come out of the flow first.
+pub fn divide(take valves: List<Valve>, flow: Volume, room: Room, vessels: [Vessel]) -> Division {
+  sharing_count = valves.count(valve => valve is :sharing)
+  if sharing_count == 0 { return Division { valves, share: 0, part: 0 } }
+
+  rest = flow - valves.sum(valve => valve.trickle())
+  limit = room.chilling_limit(has_low_vessel: vessels.any(vessel => vessel.is_below_minimum()))
+  Division { valves, share: rest / sharing_count, part: limit / sharing_count }
+}
+
+// What a valve sends down a pipe that would turn `chill_cost` of it to gas. A sharing one is
+// throttled to its part, if its share would spend more than that on chilling.
+pub fn Division.sent_by(self, index: Size, chill_cost: Size) -> Volume {
+  match @valves[index] {
+    :shut => 0
+    :holding(trickle) => trickle
+    :sharing => if min(@share, chill_cost) > @part { @part } else { @share }
+  }
 }
 
 // ## Terms for claims
