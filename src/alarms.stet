@@ -2,16 +2,36 @@
 // plant knows nothing of it, so no alarm can move a valve.
 import server/store
 import ./event_log { Event, EventLog, Source }
-import ./panel { Conditions, Panel }
+import ./panel { Alarm, Condition, Conditions, max_alarms, Panel }
 import ./plant { Plant }
 import ./room { Room }
 import ./units { hour, minute }
 import ./vessel { Vessel }
 
-// The controller's alarm for a lockout. It doesn't linger, so that the next lockout raises it anew.
-const lockout_bit = 0
+pub table VesselAlarmKind | bit: Size {
+  low                     | 0
+  dry                     | 1
+  lid                     | 2
+  fill                    | 3
+  suspect                 | 4
+  reserve                 | 5
+}
+
+// The lockout's alarm doesn't linger, so that the next lockout raises it anew.
+pub table ControllerAlarmKind | bit: Size | lingers: Bool {
+  lockout                     | 0         | false
+  caution                     | 1         | true
+}
 
 pub type Device = controller | vessel(index: Size)
+
+// Its alarms have the bits from 0 up to this.
+pub fn Device.alarm_count(self) -> Size {
+  match self {
+    :controller => ControllerAlarmKind.all.size
+    :vessel(_) => VesselAlarmKind.all.size
+  }
+}
 
 pub type Limit = Int where 1 <= it <= 1_440
 
@@ -74,20 +94,9 @@ pub fn Alarms.judge(edit self, plant: Plant) {
   spec after_vessels = self
   conditions = controller_conditions(plant.room)
   source: Source = :controller(plant.room.oxygen)
-  events.append(@controller.judge(conditions, source, plant.seconds, prompt_bit: lockout_bit))
+  events.append(@controller.judge(conditions, source, plant.seconds))
   @log.record(events)
   proof later_vessels_are_ignored(after_vessels, self, before, plant, plant.vessels.size)
-}
-
-// Ends the alarm for an earlier lockout, if it's still active.
-pub fn Alarms.clear_lockout(edit self, plant: Plant) {
-  spec before = old self
-
-  claim @log.has_added(before.log, @events_since(before, plant, :controller))
-  claim not @controller.alarms[0].is_active()
-  claim @has_acknowledged_nothing_since(before)
-
-  @log.record(@controller.clear(lockout_bit, :controller(plant.room.oxygen), plant.seconds))
 }
 
 pub fn Alarms.acknowledge(edit self, plant: Plant, device: Device, bits: u16) {
@@ -113,7 +122,17 @@ pub fn Alarms.acknowledge(edit self, plant: Plant, device: Device, bits: u16) {
 // ## Conditions
 
 fn controller_conditions(room: Room) -> Conditions {
-  [room.is_locked_out(), room.supply is not :open, false, false, false, false]
+  var conditions = [Condition {}; max_alarms]
+  for alarm in ControllerAlarmKind.all {
+    holds = match alarm {
+      :lockout => room.is_locked_out()
+      :caution => room.supply is not :open
+    }
+
+    conditions[alarm.bit] = Condition { holds, lingers: alarm.lingers }
+  }
+
+  conditions
 }
 
 // Each time is that of the first judging in an unbroken run.
@@ -126,18 +145,32 @@ fn VesselAlarms.judge(edit self, vessel: Vessel, limits: Limits, now: Int) -> Li
   @lid_open_since = unbroken_since(@lid_open_since, vessel.is_lid_open, now)
   @fill_since = unbroken_since(@fill_since, vessel.demand is not :idle, now)
 
-  // A lid's boil-off can keep the reserve alarm active, but can't raise it.
-  does_reserve_count = vessel.is_settled() or @panel.alarms[5].is_active()
-  conditions = [
-    vessel.is_below_minimum(),
-    vessel.level == 0,
-    has_lasted(@lid_open_since, limits.lid_minutes * minute, now),
-    has_lasted(@fill_since, limits.fill_minutes * minute, now),
-    vessel.evidence.is_suspect(),
-    does_reserve_count and vessel.seconds_until(0) < limits.reserve_hours * hour,
-  ]
+  var conditions = [Condition {}; max_alarms]
+  for alarm in VesselAlarmKind.all {
+    conditions[alarm.bit].holds = @holds(alarm, vessel, limits, now)
+  }
 
   @panel.judge(conditions, source_of(vessel), now)
+}
+
+fn VesselAlarms.holds(
+  self,
+  alarm: VesselAlarmKind,
+  vessel: Vessel,
+  limits: Limits,
+  now: Int,
+) -> Bool {
+  match alarm {
+    :low => vessel.is_below_minimum()
+    :dry => vessel.level == 0
+    :lid => has_lasted(@lid_open_since, limits.lid_minutes * minute, now)
+    :fill => has_lasted(@fill_since, limits.fill_minutes * minute, now)
+    :suspect => vessel.evidence.is_suspect()
+
+    // A lid's boil-off can keep this alarm active, but can't raise it.
+    :reserve => (vessel.is_settled() or @panel.alarms[alarm.bit].is_active())
+      and vessel.seconds_until(0) < limits.reserve_hours * hour
+  }
 }
 
 fn unbroken_since(since: Int?, is_so: Bool, now: Int) -> Int? {
@@ -149,6 +182,28 @@ fn has_lasted(since: Int?, seconds: Int, now: Int) -> Bool {
 }
 
 fn source_of(vessel: Vessel) -> Source { :vessel(vessel.rating.address, vessel.level) }
+
+// ## Only for older builds' data
+
+// Those builds let the lockout alarm linger, so their data can have it still active after a reset.
+// If a new lockout comes before any judging has cleared that, it mustn't pass for the old one. On
+// this build's own data, the alarm is never active as a lockout begins, so this does nothing.
+pub fn Alarms.clear_leftover_lockout(edit self, plant: Plant) {
+  spec before = old self
+
+  claim @log.has_added(before.log, @events_since(before, plant, :controller))
+  claim not @controller.alarms[0].is_active()
+  claim @has_acknowledged_nothing_since(before)
+  claim every bit, was in before.controller.alarms {
+    @controller.alarms[bit] == if bit == 0 { Alarm { ..was, last_held: none } } else { was }
+  }
+
+  bit = ControllerAlarmKind.lockout.bit
+  over = Condition { holds: false, lingers: false }
+  event =
+    @controller.judge_one(bit, over, :controller(plant.room.oxygen), plant.seconds) else return
+  @log.record([event])
+}
 
 // ## Terms for claims
 

@@ -2,14 +2,18 @@
 import server/store
 import ./event_log { Change, Event, Source }
 
-// An alarm that lingers stays active for this many seconds after its condition last held.
+// In seconds, from the last judging at which an alarm's condition held.
 const clear_time = 300
 
 // No unit has more.
 pub const max_alarms = 6
 
-// Whether each alarm's condition holds. It never does for a bit that the unit doesn't have.
-pub type Conditions = [Bool; max_alarms]
+// What a judging finds for one alarm. Once a condition stops holding, its alarm lingers for
+// `clear_time`, or else clears at once.
+pub data Condition { holds: Bool = false, lingers: Bool = true }
+
+// One for each bit. That of a bit which the unit doesn't have never holds.
+pub type Conditions = [Condition; max_alarms]
 
 pub data Alarm {
   last_held: Int? = none,  // when its condition last held, while it's active
@@ -18,8 +22,8 @@ pub data Alarm {
 
 pub fn Alarm.is_active(self) -> Bool { @last_held is not none }
 
-fn Alarm.judge(edit self, holds: Bool, lingers: Bool, now: Int) -> Change? {
-  if holds {
+fn Alarm.judge(edit self, condition: Condition, now: Int) -> Change? {
+  if condition.holds {
     was_active = @is_active()
     @last_held = now
     if was_active { return none }
@@ -28,7 +32,7 @@ fn Alarm.judge(edit self, holds: Bool, lingers: Bool, now: Int) -> Change? {
   }
 
   last_held = try @last_held
-  if lingers and now - last_held < clear_time { return none }
+  if condition.lingers and now - last_held < clear_time { return none }
   @last_held = none
   :cleared
 }
@@ -44,41 +48,34 @@ pub fn Panel.needs_attention(self) -> Bool {
   @alarms.any(alarm => alarm.is_active() or alarm.is_unacknowledged)
 }
 
-// Every alarm lingers, except the one at `prompt_bit`. Returns the events to log.
-pub fn Panel.judge(
-  edit self,
-  conditions: Conditions,
-  source: Source,
-  now: Int,
-  prompt_bit: Int? = none,
-) -> List<Event> {
+// Returns the events to log.
+pub fn Panel.judge(edit self, conditions: Conditions, source: Source, now: Int) -> List<Event> {
   claim every bit, alarm in @alarms {
-    alarm.is_judged((old @alarms)[bit], conditions[bit], now, lingers: prompt_bit != bit)
+    alarm.is_judged((old @alarms)[bit], conditions[bit].holds, now, conditions[bit].lingers)
   }
 
   claim result == @events_since(old self, source, now)
 
   var events = List<Event>()
-  for bit, holds in conditions {
-    change = @alarms[bit].judge(holds, lingers: prompt_bit != bit, now: now) else continue
-    events.push(Event { seconds: now, source, bit, change })
+  for bit, condition in conditions {
+    events.push(@judge_one(bit, condition, source, now) else continue)
   }
 
   events
 }
 
-// Clears one alarm at once, if it's active. Returns the events to log.
-pub fn Panel.clear(edit self, bit: Size, source: Source, now: Int) -> List<Event> {
+// Returns the event to log, if the alarm changed.
+pub fn Panel.judge_one(
+  edit self,
+  bit: Size,
+  condition: Condition,
+  source: Source,
+  now: Int,
+) -> Event? {
   require bit < max_alarms
 
-  claim every other, was in old @alarms {
-    @alarms[other] == if other == bit { Alarm { ..was, last_held: none } } else { was }
-  }
-
-  claim result == @events_since(old self, source, now)
-
-  change = @alarms[bit].judge(holds: false, lingers: false, now: now) else return []
-  [Event { seconds: now, source, bit, change }]
+  change = try @alarms[bit].judge(condition, now)
+  Event { seconds: now, source, bit, change }
 }
 
 // Returns the events to log.

@@ -1,7 +1,8 @@
 const source: Source = :controller(0)
 
 fn Panel.changes(edit self, holds: [Bool; 2], now: Int) -> List<(Int, Change)> {
-  conditions = [holds[0], holds[1], false, false, false, false]
+  var conditions = [Condition {}; max_alarms]
+  for bit in 0..2 { conditions[bit].holds = holds[bit] }
   @judge(conditions, source, now).map(event => (Int(event.bit), event.change))
 }
 

@@ -303,8 +303,7 @@ fn vessel_command(register: Int, value: u16) -> VesselCommand {
 fn write_to_alarms(edit alarms: Alarms, plant: Plant, device: Device, register: Int, value: u16) {
   match (device, register) {
     (_, 3) => {
-      all_bits = if device is :controller { 0b11 } else { 0b11_1111 }
-      if value > all_bits { fail Exception.illegal_value }
+      if (value >> device.alarm_count()) != 0 { fail Exception.illegal_value }
       alarms.acknowledge(plant, device, value)
     }
     (:controller, 4) => alarms.limits.lid_minutes = parse_limit(value)

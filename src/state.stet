@@ -76,9 +76,7 @@ pub fn State.run_for(edit self, seconds: Size) {
         and @plant.vented == was.vented
     }
 
-    was_locked_out = @plant.room.is_locked_out()
-    @plant.run_for(1)
-    judge(edit @alarms, @plant, was_locked_out)
+    @change_and_judge((edit plant, _) => plant.run_for(1))
   }
 }
 
@@ -104,17 +102,18 @@ pub fn State.write(edit self, unit: u8, request: Write) {
     }
   }
 
-  was_locked_out = @plant.room.is_locked_out()
-  registers.write(edit @plant, edit @alarms, unit, request)
+  @change_and_judge(
+    (edit plant, edit alarms) => registers.write(edit plant, edit alarms, unit, request)
+  )
   if registers.is_reset(unit, request) { @resets += 1 }
-  judge(edit @alarms, @plant, was_locked_out)
 }
 
-// An older build's data can have the lockout alarm still active after a reset. If a new lockout
-// comes before any judging has cleared that, it mustn't pass for the old one.
-fn judge(edit alarms: Alarms, plant: Plant, was_locked_out: Bool) {
-  if plant.room.is_locked_out() and not was_locked_out { alarms.clear_lockout(plant) }
-  alarms.judge(plant)
+// Every second and every write goes through here.
+fn State.change_and_judge<E>(edit self, change: fn(edit Plant, edit Alarms) fails E) {
+  was_locked_out = @plant.room.is_locked_out()
+  change(edit @plant, edit @alarms)
+  if @plant.room.is_locked_out() and not was_locked_out { @alarms.clear_leftover_lockout(@plant) }
+  @alarms.judge(@plant)
 }
 
 // ## Terms for claims
