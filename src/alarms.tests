@@ -1,6 +1,7 @@
 import ./alarm_model { Model }
-import ./layout { Branch, Layout, RoomRating, VesselRating }
+import ./layout { Branch, Layout, RoomRating }
 import ./monitor { Monitor }
+import ./sample_layouts { hall_with, rating }
 import ./units { day }
 
 fn after_an_hour(chosen: Layout = layout.standard()) -> Monitor {
@@ -140,20 +141,6 @@ test "a room with too little air runs a vessel dry without a lockout, and that r
   expect monitor.counter(8) == 0 and monitor.counter(10) == 16
   expect monitor.log().last() == (16, 1_209_608, 8, 1, 1, 0)
   expect not monitor.log().any(entry => entry is (_, _, 255, 0, _, _))
-}
-
-fn hall_with(addresses: [Int]) -> Layout {
-  vessels = addresses.map(address => VesselRating {
-    address,
-    capacity_litres: 50,
-    minimum_litres: 15,
-    boil_off_ml_per_day: 3_000,
-  })
-
-  Layout {
-    room: RoomRating { cubic_metres: 20_000 },
-    branches: [Branch { chill_litres: 4, vessels }],
-  }
 }
 
 test "a vessel that runs dry while it waits for air raises each of its alarms in turn" {
@@ -360,16 +347,9 @@ test "an hour within the limit doesn't clear a vessel whose loss is gross as it 
 }
 
 test "a fill doesn't hide a gross loss, though the level is rising" {
-  vessel = VesselRating {
-    address: 1,
-    capacity_litres: 200,
-    minimum_litres: 60,
-    boil_off_ml_per_day: 7_000,
-  }
-
   var monitor = Monitor(Layout {
     supply_litres_per_minute: 1,
-    branches: [Branch { chill_litres: 4, vessels: [vessel] }],
+    branches: [Branch { chill_litres: 4, vessels: [rating(1, 200, 60, 7_000)] }],
   })
 
   monitor.run_until(172_800)
@@ -412,13 +392,7 @@ test "a lid pauses the count, unless the loss drops meanwhile" {
 // The vessels are out of address order. At their worst they're dry in under half an hour, and the
 // first one's reserve is near the first limit.
 fn small_vessels() -> Layout {
-  vessels = [(7, 2), (2, 1)].map(((address, litres)) => VesselRating {
-    address,
-    capacity_litres: 2 * litres,
-    minimum_litres: litres,
-    boil_off_ml_per_day: if address == 7 { 3_990 } else { 1_950 },
-  })
-
+  vessels = [rating(7, 4, 2, 3_990), rating(2, 2, 1, 1_950)]
   Layout { branches: [Branch { chill_litres: 4, vessels }] }
 }
 

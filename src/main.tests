@@ -6,6 +6,7 @@ import server/scenarios {
   checkpoint, kill, power_loss, send_sigterm, set_disk_fault, start, wait, write_bytes,
 }
 import ./modbus
+import ./sample_layouts { hall_with, in_room }
 
 with scenarios
 
@@ -17,6 +18,13 @@ const locked_out = 2
 
 fn with_server(speed: Int = 1, scenario: fn()) {
   scenarios.run(main, settings: ["--listen", "127.0.0.1:8090", "--speed", "{speed}"], scenario)
+}
+
+// The server runs at its top speed.
+fn with_layout(chosen: Layout, scenario: fn()) {
+  settings = ["--listen", "127.0.0.1:8090", "--speed", "3600", "--layout", "layout.json"]
+  file = json.encode(chosen)
+  scenarios.run(main, settings: settings, files: [("layout.json", file)], scenario)
 }
 
 fn hex(text: Str) -> List<u8> { codec.from_hex(text.replace(" ", "")) else panic("not hex") }
@@ -308,11 +316,7 @@ fn inputs(connection: Str, unit: u8, first: u16, count: u16) -> List<Int> {
 }
 
 test "a server that's killed along the way logs just what it would have anyway" {
-  vessel = `{"address":1,"capacity_litres":50,"minimum_litres":15,"boil_off_ml_per_day":3000}`
-  hall =
-    `{"room":{"cubic_metres":20000},"branches":[{"chill_litres":4,"vessels":[` + vessel + `]}]}`
-  settings = ["--listen", "127.0.0.1:8090", "--speed", "3600", "--layout", "hall.json"]
-  scenarios.run(main, settings: settings, files: [("hall.json", hall)], () => {
+  with_layout(hall_with([1]), () => {
     wait(1.2s)
     expect set("drill", controller, 1, 0)
     expect set("drill", controller, spill_register, 1_900)
@@ -472,10 +476,7 @@ test "a plant that was saved with no count keeps its suspects, and is counted fr
 // ## Caution that ends in steady air
 
 test "a restart neither loses the count towards opening nor adds to it" {
-  hall =
-    json.encode(Layout { ..layout.standard(), room: layout.RoomRating { cubic_metres: 20_000 } })
-  settings = ["--listen", "127.0.0.1:8090", "--speed", "3600", "--layout", "hall.json"]
-  scenarios.run(main, settings: settings, files: [("hall.json", hall)], () => {
+  with_layout(in_room(20_000), () => {
     wait(1.2s)
     expect set("drill", controller, 1, 0) and set("drill", controller, spill_register, 1_400)
     wait(1s)

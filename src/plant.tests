@@ -1,9 +1,6 @@
-import ./layout { Branch, RoomRating, VesselRating }
+import ./layout { Branch, RoomRating }
+import ./sample_layouts { rating }
 import ./units { day, hour, litre, minute }
-
-fn rated(address: Address, capacity_litres: layout.Litres) -> VesselRating {
-  VesselRating { address, capacity_litres, minimum_litres: 20, boil_off_ml_per_day: 8_640 }
-}
 
 // Vessels 0 and 1 share a branch, and vessel 2 has another. Each holds 120 litres, with a minimum
 // of 20. The supply gives a litre in five seconds, and the trunk and each branch take 12 to chill.
@@ -13,8 +10,8 @@ fn with_levels(litres: [Int], cubic_metres: layout.CubicMetres = 5_000) -> Plant
     supply_litres_per_minute: 12,
     trunk_chill_litres: 12,
     branches: [
-      Branch { chill_litres: 12, vessels: [rated(1, 120), rated(2, 120)] },
-      Branch { chill_litres: 12, vessels: [rated(3, 120)] },
+      Branch { chill_litres: 12, vessels: [rating(1, 120, 20, 8_640), rating(2, 120, 20, 8_640)] },
+      Branch { chill_litres: 12, vessels: [rating(3, 120, 20, 8_640)] },
     ],
   })
 
@@ -212,7 +209,7 @@ test "a group chills one branch at a time" {
 fn with_requests(trunk_chill_litres: layout.Litres, branch_chills: [layout.Litres]) -> Plant {
   branches = List.filled_by(branch_chills.size, i => Branch {
     chill_litres: branch_chills[i],
-    vessels: [rated(i + 1, 120)],
+    vessels: [rating(i + 1, 120, 20, 8_640)],
   })
 
   var plant = Plant(Layout { trunk_chill_litres, branches })
@@ -305,7 +302,7 @@ test "over two months, grouping saves two thirds of the waste, and no vessel run
 }
 
 test "the slowest boil-off reaches the air, and locks out a closed cupboard" {
-  vessel = VesselRating { ..rated(1, 120), boil_off_ml_per_day: 50 }
+  vessel = rating(1, 120, 20, 50)
   var plant = Plant(Layout {
     room: RoomRating { cubic_metres: 1 },
     branches: [Branch { chill_litres: 1, vessels: [vessel] }],

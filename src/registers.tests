@@ -1,4 +1,6 @@
 // These tests are of the plant alone. Those of the alarms' registers are in alarms.tests.
+import ./layout { Branch, Layout, Litres, RoomRating }
+import ./sample_layouts { branches_of, hall_with, in_room, Installed, rating, small_vessel_branch }
 import ./units { day, hour, minute }
 
 fn standard_plant() -> Plant { Plant(layout.standard()) }
@@ -42,8 +44,8 @@ test "a lid that's left open shortens the reserve" {
 }
 
 test "a reserve that's too long for its register reads 65535" {
-  branch = layout.Branch { chill_litres: 4, vessels: [rated(1, 300, 100, 1_000)] }
-  plant = after_an_hour(layout.Layout { branches: [branch] })
+  branch = Branch { chill_litres: 4, vessels: [rating(1, 300, 100, 1_000)] }
+  plant = after_an_hour(Layout { branches: [branch] })
   expect inputs(plant, 1, 0, 6) == [2_999, 3_000, 1_000, 1, 65_535, 47_990]
 }
 
@@ -108,18 +110,12 @@ test "a vessel that runs low during a lockout is reported as low and waiting" {
 }
 
 // The supply gives 60 litres an hour, and at its worst the vessel loses 100.
-fn slowly_supplied(capacity_litres: layout.Litres) -> Plant {
-  rating = layout.VesselRating {
-    address: 1,
-    capacity_litres,
-    minimum_litres: capacity_litres - 100,
-    boil_off_ml_per_day: 48_000,
-  }
-
-  Plant(layout.Layout {
-    room: layout.RoomRating { cubic_metres: 5_000 },
+fn slowly_supplied(capacity_litres: Litres) -> Plant {
+  vessel = rating(1, capacity_litres, capacity_litres - 100, 48_000)
+  Plant(Layout {
+    room: RoomRating { cubic_metres: 5_000 },
     supply_litres_per_minute: 1,
-    branches: [layout.Branch { chill_litres: 4, vessels: [rating] }],
+    branches: [Branch { chill_litres: 4, vessels: [vessel] }],
   })
 }
 
@@ -157,22 +153,7 @@ fn delivered_litres(plant: Plant) -> Int { meter(plant, 8) }
 
 fn chilling_litres(plant: Plant) -> Int { meter(plant, 10) }
 
-fn in_room(cubic_metres: layout.CubicMetres) -> layout.Layout {
-  layout.Layout { ..layout.standard(), room: layout.RoomRating { cubic_metres } }
-}
-
-fn lone_vessel_branch(address: layout.Address, chill_litres: layout.Litres) -> layout.Branch {
-  rating = layout.VesselRating {
-    address,
-    capacity_litres: 50,
-    minimum_litres: 15,
-    boil_off_ml_per_day: 3_000,
-  }
-
-  layout.Branch { chill_litres, vessels: [rating] }
-}
-
-fn after_an_hour(chosen: layout.Layout) -> Plant {
+fn after_an_hour(chosen: Layout) -> Plant {
   var plant = Plant(chosen)
   plant.run_for(hour)
   plant
@@ -222,8 +203,8 @@ test "after one reset, low vessels in a small room recover without another locko
 }
 
 test "after one reset, low vessels on twelve branches recover without another lockout" {
-  branches = List.filled_by(12, i => lone_vessel_branch(i + 1, chill_litres: 8))
-  var plant = after_an_hour(layout.Layout { branches })
+  branches = List.filled_by(12, i => small_vessel_branch([i + 1], chill_litres: 8))
+  var plant = after_an_hour(Layout { branches })
   drain_in_a_lockout_and_reset(edit plant)
   run_without_lockout(edit plant, 45 * minute)
   expect low_vessels(plant) == 0
@@ -240,7 +221,7 @@ test "a requested fill in a small room takes one chill of its pipe" {
 }
 
 test "a routine fill from a fast supply leaves the supply open" {
-  var plant = after_an_hour(layout.Layout {
+  var plant = after_an_hour(Layout {
     ..layout.standard(),
     supply_litres_per_minute: 3_000,
     trunk_chill_litres: 50,
@@ -252,12 +233,8 @@ test "a routine fill from a fast supply leaves the supply open" {
   expect chilling_litres(plant) == 54
 }
 
-fn lone_vessel_in_a_hall() -> layout.Layout {
-  layout.Layout { ..in_room(20_000), branches: [lone_vessel_branch(1, chill_litres: 4)] }
-}
-
 test "under the floor, a low vessel waits for air with its valve open, and needs no reset" {
-  var plant = after_an_hour(lone_vessel_in_a_hall())
+  var plant = after_an_hour(hall_with([1]))
   set(edit plant, 255, 1, [0, 1_900])
   set(edit plant, 1, 1, [5_000])
   plant.run_for(8 * hour)
@@ -272,7 +249,7 @@ test "under the floor, a low vessel waits for air with its valve open, and needs
 }
 
 test "under the floor, a fill through a pipe with no warmth left goes on at the full rate" {
-  var plant = Plant(lone_vessel_in_a_hall())
+  var plant = Plant(hall_with([1]))
   plant.run_for(5 * day)
   set(edit plant, 1, 2, [1])
   while inputs(plant, 1, 9) != [3] { plant.run_for(1) }
@@ -305,15 +282,6 @@ test "with the fans off, chilling stops at the floor, and boil-off still trips t
 
 // ## Holding the vessels that have regained their minimum
 
-fn rated(address: Int, capacity: Int, minimum: Int, boil_off: Int) -> layout.VesselRating {
-  layout.VesselRating {
-    address,
-    capacity_litres: capacity,
-    minimum_litres: minimum,
-    boil_off_ml_per_day: boil_off,
-  }
-}
-
 fn run_until(edit plant: Plant, clock: Int) { plant.run_for(clock - plant.seconds) }
 
 // Returns the clock at the first second when no vessel is low, unless that's after the deadline.
@@ -329,12 +297,12 @@ fn recovery_time(edit plant: Plant, deadline: Int) -> Int? {
 fn has_a_fill(plant: Plant) -> Bool { plant.vessels.any(vessel => vessel.demand is not :idle) }
 
 test "after a reset, low vessels on twenty branches recover for one chill of the pipe" {
-  branches = List.filled_by(20, i => layout.Branch {
+  branches = List.filled_by(20, i => Branch {
     chill_litres: 12,
-    vessels: [rated(i + 1, 200, 60, 5_000 + 300 * (i + 1))],
+    vessels: [rating(i + 1, 200, 60, 5_000 + 300 * (i + 1))],
   })
 
-  var plant = after_an_hour(layout.Layout { ..in_room(100), branches })
+  var plant = after_an_hour(Layout { ..in_room(100), branches })
   set(edit plant, 255, 2, [50])
   set_every_heat_leak(edit plant, 5_000)
   run_until(edit plant, 46_800)
@@ -353,13 +321,13 @@ test "after a reset, low vessels on twenty branches recover for one chill of the
 
 test "in a crowded room that nobody touches, no vessel runs dry" {
   set_time_limit(120s)
-  var branches = List.filled_by(20, i => layout.Branch {
+  var branches = List.filled_by(20, i => Branch {
     chill_litres: 12,
-    vessels: [rated(i + 1, 50, 35, 3_000 + 20 * (i + 1))],
+    vessels: [rating(i + 1, 50, 35, 3_000 + 20 * (i + 1))],
   })
 
-  branches.push(layout.Branch { chill_litres: 40, vessels: [rated(21, 20, 4, 2_000)] })
-  var plant = Plant(layout.Layout { ..in_room(30), branches })
+  branches.push(Branch { chill_litres: 40, vessels: [rating(21, 20, 4, 2_000)] })
+  var plant = Plant(Layout { ..in_room(30), branches })
   for _ in 0..1_728_000 {
     plant.run_for(1)
     expect plant.vessels.all(vessel => vessel.level > 0)
@@ -371,8 +339,8 @@ test "in a crowded room that nobody touches, no vessel runs dry" {
 
 // Both vessels run low in a lockout. Vessel 1 soon recovers, while vessel 2's pipe takes hours.
 fn reset_with_a_long_branch() -> Plant {
-  branches = [lone_vessel_branch(1, chill_litres: 4), lone_vessel_branch(2, chill_litres: 40)]
-  var plant = after_an_hour(layout.Layout { ..in_room(30), branches })
+  branches = [small_vessel_branch([1], chill_litres: 4), small_vessel_branch([2], chill_litres: 40)]
+  var plant = after_an_hour(Layout { ..in_room(30), branches })
   set(edit plant, 255, 2, [15])
   set_every_heat_leak(edit plant, 5_000)
   run_until(edit plant, 25_200)
@@ -412,14 +380,11 @@ test "a held vessel keeps its level with its lid open, and isn't suspected for t
 }
 
 test "a held vessel that leaks gets no more than its part of a tenth of the supply" {
-  var plant = after_an_hour(layout.Layout {
+  var plant = after_an_hour(Layout {
     supply_litres_per_minute: 1,
     branches: [
-      layout.Branch {
-        chill_litres: 4,
-        vessels: [rated(1, 50, 15, 3_000), rated(3, 300, 60, 10_000)],
-      },
-      layout.Branch { chill_litres: 40, vessels: [rated(2, 300, 200, 10_000)] },
+      Branch { chill_litres: 4, vessels: [rating(1, 50, 15, 3_000), rating(3, 300, 60, 10_000)] },
+      Branch { chill_litres: 40, vessels: [rating(2, 300, 200, 10_000)] },
     ],
   })
 
@@ -516,37 +481,20 @@ test "that hour starts at the reset, however long the air was good during the lo
 type Position = Int where 0 <= it < 3
 type Minutes = Int where 0 <= it <= 300
 
-data Installed { rating: layout.VesselRating, chill_litres: layout.Litres, has_new_branch: Bool }
-
-// Addresses count from 1. A vessel without a new branch shares that of the one before it.
-fn branches_of(installed: [Installed]) -> List<layout.Branch> {
-  var branches = List<layout.Branch>()
-  for index, item in installed {
-    rating = layout.VesselRating { ..item.rating, address: index + 1 }
-    if not item.has_new_branch and branches.pop() is some(branch) {
-      branches.push(layout.Branch { ..branch, vessels: branch.vessels + [rating] })
-    } else {
-      branches.push(layout.Branch { chill_litres: item.chill_litres, vessels: [rating] })
-    }
-  }
-
-  branches
-}
-
 type Step =
   | pass(Minutes)
   | vessel_write(Position, register: Position, value: u16)
   | room_write(register: Position, value: u16)
 
 test "every register stays readable, and the rules hold, whatever clients write" (
-  room: layout.RoomRating,
-  supply_litres_per_minute: layout.Litres,
-  trunk_chill_litres: layout.Litres,
+  room: RoomRating,
+  supply_litres_per_minute: Litres,
+  trunk_chill_litres: Litres,
   installed: [Installed; 3],
   steps: List<Step>,
 ) {
   branches = branches_of(installed)
-  var plant = Plant(layout.Layout { room, supply_litres_per_minute, trunk_chill_litres, branches })
+  var plant = Plant(Layout { room, supply_litres_per_minute, trunk_chill_litres, branches })
   var was_damaged = [false; 3], needs_reset = false
   for step in steps {
     meters = inputs(plant, 255, 8, 4)
@@ -592,14 +540,11 @@ data SmallVessel {
 }
 
 fn SmallVessel.installed(self) -> Installed {
-  rating = layout.VesselRating {
-    address: 1,
-    capacity_litres: @minimum_litres + @spare_litres,
-    minimum_litres: @minimum_litres,
-    boil_off_ml_per_day: @boil_off_ml_per_day,
+  Installed {
+    rating: rating(1, @minimum_litres + @spare_litres, @minimum_litres, @boil_off_ml_per_day),
+    chill_litres: @chill_litres,
+    has_new_branch: @has_new_branch,
   }
-
-  Installed { rating, chill_litres: @chill_litres, has_new_branch: @has_new_branch }
 }
 
 test "after a long lockout, low vessels recover as fast as the supply allows, and are then filled" (
@@ -607,9 +552,9 @@ test "after a long lockout, low vessels recover as fast as the supply allows, an
   trunk_chill_litres: FewLitres,
   vessels: [SmallVessel; 5],
 ) {
-  room = layout.RoomRating { cubic_metres: 20_000 }
+  room = RoomRating { cubic_metres: 20_000 }
   branches = branches_of(vessels.map(vessel => vessel.installed()))
-  var plant = Plant(layout.Layout { room, supply_litres_per_minute, trunk_chill_litres, branches })
+  var plant = Plant(Layout { room, supply_litres_per_minute, trunk_chill_litres, branches })
   set(edit plant, 255, 2, [5_000])
   while inputs(plant, 255, 4)[0] < 3 { plant.run_for(10 * minute) }
   set(edit plant, 255, 0, [1])
@@ -644,21 +589,18 @@ type BriskAirChanges = Int where 6 <= it <= 100
 data Cramped {
   cubic_metres: SmallRoom,
   air_changes_per_hour: BriskAirChanges,
-  supply_litres_per_minute: layout.Litres,
+  supply_litres_per_minute: Litres,
   trunk_chill_litres: FewLitres,
   branch_chills: [FewLitres; 4],
 }
 
 // The worst of these rooms clears the gas from the longest of these pipes in under four hours.
 fn Cramped.plant(self) -> Plant {
-  after_an_hour(layout.Layout {
-    room: layout.RoomRating {
-      cubic_metres: @cubic_metres,
-      air_changes_per_hour: @air_changes_per_hour,
-    },
+  after_an_hour(Layout {
+    room: RoomRating { cubic_metres: @cubic_metres, air_changes_per_hour: @air_changes_per_hour },
     supply_litres_per_minute: @supply_litres_per_minute,
     trunk_chill_litres: @trunk_chill_litres,
-    branches: List.filled_by(4, i => lone_vessel_branch(i + 1, @branch_chills[i])),
+    branches: List.filled_by(4, i => small_vessel_branch([i + 1], @branch_chills[i])),
   })
 }
 
@@ -697,13 +639,13 @@ test "in any crowded room, low vessels recover for one chill of the pipe, and ar
 ) {
   set_time_limit(120s)
   branches = branches_of(vessels.map(vessel => Installed {
-    rating: rated(1, 20, 15, vessel.boil_off_ml_per_day),
+    rating: rating(1, 20, 15, vessel.boil_off_ml_per_day),
     chill_litres: vessel.chill_litres,
     has_new_branch: vessel.has_new_branch,
   }))
 
-  room = layout.RoomRating { cubic_metres, air_changes_per_hour: 12 }
-  var plant = Plant(layout.Layout { room, supply_litres_per_minute, trunk_chill_litres, branches })
+  room = RoomRating { cubic_metres, air_changes_per_hour: 12 }
+  var plant = Plant(Layout { room, supply_litres_per_minute, trunk_chill_litres, branches })
   set(edit plant, 255, 2, [100])
   set_every_heat_leak(edit plant, 5_000)
   plant.run_for(90 * minute)

@@ -1,20 +1,12 @@
 import ./grouping
 import ./layout
 import ./pipe { Pipe }
+import ./sample_layouts { rating }
 import ./valves
 import ./units { hour, litre }
 
 // It loses a tenth of a millilitre a second, which is 0.36 litres an hour.
-fn sample() -> Vessel {
-  rating = VesselRating {
-    address: 1,
-    capacity_litres: 90,
-    minimum_litres: 18,
-    boil_off_ml_per_day: 8_640,
-  }
-
-  Vessel(rating, 0)
-}
+fn sample() -> Vessel { Vessel(rating(1, 90, 18, 8_640), 0) }
 
 fn Vessel.stand(edit self, seconds: Int) {
   for _ in 0..seconds { _ = @tick(0) }
