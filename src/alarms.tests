@@ -1,14 +1,8 @@
 import ./alarm_model { Model }
 import ./layout { Branch, Layout, RoomRating }
-import ./monitor { Monitor }
+import ./monitor { after_an_hour, Monitor }
 import ./sample_layouts { hall_with, rating }
 import ./units { day }
-
-fn after_an_hour(chosen: Layout = layout.standard()) -> Monitor {
-  var monitor = Monitor(chosen)
-  monitor.run_until(3_600)
-  monitor
-}
 
 test "a lid's alarm clears by itself, and is listed until it's acknowledged" {
   var monitor = after_an_hour()
@@ -64,7 +58,7 @@ test "a spill's alarms are raised after its whole write, and acknowledging ends 
   monitor.set(255, 3, [1])
   monitor.run_until(7_200)
   expect monitor.inputs(255, 12, 2) == [3, 2]
-  expect monitor.inputs(255, 3) == [2]
+  expect monitor.supply() == :locked_out
 
   monitor.set(255, 0, [1])
   monitor.run_until(7_500)
@@ -117,11 +111,11 @@ test "fills that wait out a lockout raise their alarms, and can't be withdrawn f
   monitor.set(7, 2, [0])
   monitor.run_until(18_000)
   monitor.set(255, 0, [1])
-  expect monitor.counter(8) == 0 and monitor.counter(10) == 0
+  expect monitor.delivered_litres() == 0 and monitor.chilling_litres() == 0
 
   monitor.run_until(21_600)
   expect monitor.holdings(4, 2) + monitor.holdings(7, 2) == [0, 0]
-  expect monitor.counter(10) == 26
+  expect monitor.chilling_litres() == 26
   expect monitor.log()[2..] == [
     (3, 14_400, 4, 3, 1, 1_191),
     (4, 14_400, 7, 3, 1, 495),
@@ -138,7 +132,7 @@ test "a room with too little air runs a vessel dry without a lockout, and that r
   var monitor = Monitor(Layout { ..layout.standard(), room })
   monitor.run_until(1_296_000)
   expect monitor.inputs(255, 2, 3) == [1_970, 1, 4]
-  expect monitor.counter(8) == 0 and monitor.counter(10) == 16
+  expect monitor.delivered_litres() == 0 and monitor.chilling_litres() == 16
   expect monitor.log().last() == (16, 1_209_608, 8, 1, 1, 0)
   expect not monitor.log().any(entry => entry is (_, _, 255, 0, _, _))
 }
@@ -174,14 +168,14 @@ test "a full log puts each new event in the oldest one's slot" {
   var monitor = after_an_hour()
   monitor.set(255, 4, [1])
   for _ in 0..501 {
-    opened = monitor.counter(6)
+    opened = monitor.clock()
     monitor.set(3, 0, [1])
     monitor.run_until(opened + 60)
     monitor.set(3, 0, [0])
     monitor.run_until(opened + 360)
   }
 
-  expect monitor.counter(16) == 1_002
+  expect monitor.latest_event() == 1_002
   expect monitor.entry_at(1_000) == (1_001, 183_660, 3, 2, 1, 1_159)
   expect monitor.entry_at(1_008) == (1_002, 183_960, 3, 2, 2, 1_156)
   expect monitor.entry_at(1_016) == (3, 4_020, 3, 2, 1, 2_990)
@@ -213,15 +207,15 @@ test "a month of routine fills raises no alarm" {
   set_time_limit(120s)
   var monitor = Monitor()
   monitor.run_until(30 * day)
-  expect monitor.counter(16) == 0 and monitor.log() == []
-  expect monitor.counter(8) == 1_652 and monitor.counter(10) == 90
+  expect monitor.latest_event() == 0 and monitor.log() == []
+  expect monitor.delivered_litres() == 1_652 and monitor.chilling_litres() == 90
 }
 
 test "an acknowledgement in a spill's write is logged with the oxygen after the spill" {
   var monitor = after_an_hour()
   monitor.set(255, 2, [30])
   monitor.set(255, 2, [100, 3])
-  oxygen = monitor.inputs(255, 2)[0]
+  oxygen = monitor.oxygen()
   expect monitor.log()[1..] == [(2, 3_600, 255, 1, 3, oxygen), (3, 3_600, 255, 0, 1, oxygen)]
 }
 
@@ -275,7 +269,7 @@ test "a write that both resets and trips the lockout neither clears nor raises i
   var monitor = after_an_acknowledged_lockout()
   monitor.set(255, 0, [1, 100, 50])
   monitor.run_until(7_200)
-  expect monitor.inputs(255, 3) == [2]
+  expect monitor.supply() == :locked_out
   expect monitor.inputs(255, 12, 6) == [3, 0, 2, 0, 0, 4]
 }
 
@@ -423,7 +417,7 @@ const waits = [0, 1, 60, 299, 300, 901]
 fn expect_agreement(monitor: Monitor, model: Model) {
   expect monitor.state.plant == model.plant
   expect monitor.holdings(255, 4, 3) == model.limits
-  expect monitor.counter(16) == model.log.size
+  expect monitor.latest_event() == model.log.size
   for slot, entry in model.log { expect monitor.entry_at(1_000 + 8 * slot) == entry }
 
   for unit in [7, 2] { expect monitor.inputs(unit, 6, 2) == model.verdict(unit) }
@@ -505,12 +499,13 @@ data Drill { reset: Pick, fans: Pick, spill: Pick, acknowledges: Bool, wait: Pic
 
 // The log gains a raising of the lockout alarm just when the supply is seen to go into lockout.
 fn expect_announcement(edit monitor: Monitor, change: fn(edit Monitor)) {
-  was_locked_out = monitor.inputs(255, 3) == [2]
-  seen = monitor.counter(16)
+  was_locked_out = monitor.supply() == :locked_out
+  seen = monitor.latest_event()
   change(edit monitor)
-  added = List.filled_by(monitor.counter(16) - seen, i => monitor.entry_at(1_000 + 8 * (seen + i)))
+  added =
+    List.filled_by(monitor.latest_event() - seen, i => monitor.entry_at(1_000 + 8 * (seen + i)))
   raisings = added.count(entry => entry is (_, _, 255, 0, 1, _))
-  if not was_locked_out and monitor.inputs(255, 3) == [2] {
+  if not was_locked_out and monitor.supply() == :locked_out {
     expect raisings == 1 and (monitor.inputs(255, 13)[0] & 1) == 1
   } else {
     expect raisings == 0
@@ -525,14 +520,14 @@ test "each lockout that a monitor can see is raised once, however soon it comes"
   var monitor = Monitor(Layout { ..layout.standard(), room })
   for drill in drills {
     values = [
-      if drill.reset != 1 and monitor.inputs(255, 2)[0] >= 1_950 { 1 } else { 0 },
+      if drill.reset != 1 and monitor.oxygen() >= 1_950 { 1 } else { 0 },
       [100, 100, 0, 100, 0, 100][drill.fans],
       [1, 0, 0, 1, 0, 0][drill.spill],
       if drill.acknowledges { 3 } else { 0 },
     ]
 
     expect_announcement(edit monitor, (edit changed) => changed.set(255, 0, values))
-    end = monitor.counter(6) + [60, 0, 1, 60, 299, 301][drill.wait]
+    end = monitor.clock() + [60, 0, 1, 60, 299, 301][drill.wait]
     expect_announcement(edit monitor, (edit changed) => changed.run_until(end))
   }
 }

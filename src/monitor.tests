@@ -2,6 +2,7 @@
 import ./layout { Layout }
 import ./modbus { Read, ReadCount, Write }
 import ./registers
+import ./room { Supply }
 import ./state { State }
 
 // An event's number, time, unit, bit, kind and reading.
@@ -13,6 +14,12 @@ pub fn Monitor.new(chosen: Layout = layout.standard()) -> Monitor {
   var state = State.new()
   state.install(chosen)
   Monitor { state }
+}
+
+pub fn after_an_hour(chosen: Layout = layout.standard()) -> Monitor {
+  var monitor = Monitor(chosen)
+  monitor.run_until(3_600)
+  monitor
 }
 
 pub fn Monitor.inputs(self, unit: Int, first: Int, count: ReadCount = 1) -> List<Int> {
@@ -34,9 +41,37 @@ pub fn Monitor.set(edit self, unit: Int, first: Int, values: [Int]) {
   @state = draft
 }
 
-pub fn Monitor.run_until(edit self, clock: Int) { @state.run_for(clock - @counter(6)) }
+pub fn Monitor.set_every_heat_leak(edit self, percent: Int) {
+  for unit in @state.plant.vessels.map(vessel => vessel.rating.address) { @set(unit, 1, [percent]) }
+}
 
-pub fn Monitor.counter(self, first: Int) -> Int {
+pub fn Monitor.run_for(edit self, seconds: Size) { @state.run_for(seconds) }
+
+pub fn Monitor.run_until(edit self, clock: Int) { @run_for(clock - @clock()) }
+
+// ## Readings
+
+pub fn Monitor.oxygen(self) -> Int { @inputs(255, 2)[0] }
+
+pub fn Monitor.supply(self) -> Supply { [Supply.open, :cautious, :locked_out][@inputs(255, 3)[0]] }
+
+pub fn Monitor.low_count(self) -> Int { @inputs(255, 4)[0] }
+
+pub fn Monitor.clock(self) -> Int { @counter(6) }
+
+pub fn Monitor.delivered_litres(self) -> Int { @counter(8) }
+
+pub fn Monitor.chilling_litres(self) -> Int { @counter(10) }
+
+pub fn Monitor.latest_event(self) -> Int { @counter(16) }
+
+// The level is within a tenth of a litre of the top, and no fill is waiting or under way.
+pub fn Monitor.is_fill_finished(self, unit: Int) -> Bool {
+  gauges = @inputs(unit, 0, 2)
+  gauges[0] + 1 >= gauges[1] and @holdings(unit, 2) == [0]
+}
+
+fn Monitor.counter(self, first: Int) -> Int {
   words = @inputs(255, first, 2)
   words[0] * 65_536 + words[1]
 }
