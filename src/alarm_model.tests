@@ -2,10 +2,12 @@
 // never hears of an acknowledgement or a limit.
 import ./alarms { Alarms }
 import ./insulation_model { InsulationModel }
+import ./layout { Branch, Layout }
 import ./modbus { Bank, Read, Write }
-import ./monitor { Entry }
+import ./monitor { Entry, Monitor }
 import ./plant { Plant }
 import ./registers
+import ./sample_layouts { rating }
 
 // A unit and a bit.
 type Key = (Int, Int)
@@ -131,4 +133,35 @@ fn Model.judge_unit(edit self, unit: Int, conditions: [Bool]) {
 fn Model.add(edit self, unit: Int, bit: Int, kind: Int) {
   reading = @register(unit, :input, if unit == 255 { 2 } else { 0 })
   @log.push((@log.size + 1, @plant.seconds, unit, bit, kind, reading))
+}
+
+// ## Comparing the model with the real alarms
+
+// The vessels are out of address order. At their worst they're dry in under half an hour, and the
+// first one's reserve is near the first limit.
+pub fn small_vessels() -> Layout {
+  vessels = [rating(7, 4, 2, 3_990), rating(2, 2, 1, 1_950)]
+  Layout { branches: [Branch { chill_litres: 4, vessels }] }
+}
+
+// Both have to have been built from `small_vessels`.
+pub fn expect_agreement(monitor: Monitor, model: Model) {
+  expect monitor.state.plant == model.plant
+  expect monitor.holdings(255, 4, 3) == model.limits
+  expect monitor.latest_event() == model.log.size
+  for slot, entry in model.log { expect monitor.entry_at(1_000 + 8 * slot) == entry }
+
+  for unit in [7, 2] { expect monitor.inputs(unit, 6, 2) == model.verdict(unit) }
+
+  var listed = List<Int>(), counts: List<Int> = [0, 0]
+  for unit in [7, 2, 255] {
+    bits: List<Int> = [model.bits(unit, until: 2), model.bits(unit, until: 3)]
+    expect monitor.inputs(unit, if unit == 255 { 12 } else { 11 }, 2) == bits
+    if bits != [0, 0] { listed.push(unit) }
+    for i in 0..2 { counts[i] += u8(bits[i]).count_ones() }
+  }
+
+  listed.grow_to(4, 0)
+  expect monitor.inputs(255, 500, 4) == listed
+  expect monitor.inputs(255, 14, 2) == counts
 }

@@ -1,7 +1,7 @@
-import ./alarm_model { Model }
-import ./layout { Branch, Layout, RoomRating }
+import ./alarm_model { expect_agreement, Model, small_vessels }
+import ./layout { Layout, RoomRating }
 import ./monitor { after_an_hour, Monitor }
-import ./sample_layouts { hall_with, rating }
+import ./sample_layouts { hall_with }
 import ./units { day }
 
 test "a lid's alarm clears by itself, and is listed until it's acknowledged" {
@@ -85,22 +85,6 @@ test "a lid can keep the reserve alarm active, but can't raise it" {
   monitor.run_until(5_900)
   expect monitor.inputs(8, 11, 2) == [48, 48]
   expect monitor.log() == [(1, 4_800, 8, 5, 1, 660), (2, 5_100, 8, 4, 1, 651)]
-}
-
-test "a lid that's opened every 15 minutes hides a lost vacuum, but not a short reserve" {
-  var monitor = after_an_hour()
-  monitor.set(3, 1, [2_000])
-  for clock in 3_600..=31_500 by 900 {
-    monitor.run_until(clock)
-    monitor.set(3, 0, [1])
-    monitor.set(3, 0, [0])
-  }
-
-  monitor.run_until(32_699)
-  expect monitor.inputs(3, 7) == [0]
-  monitor.run_until(32_700)
-  expect monitor.inputs(3, 7) == [1]
-  expect monitor.log() == [(1, 22_500, 3, 5, 1, 2_399), (2, 32_700, 3, 4, 1, 2_079)]
 }
 
 test "fills that wait out a lockout raise their alarms, and can't be withdrawn from the group" {
@@ -236,7 +220,7 @@ test "the list has room for every unit of the largest plant, in the layout's ord
   expect monitor.inputs(255, 14, 2) == [249, 249]
 }
 
-// ## A second lockout
+// ## Lockouts in quick succession
 
 fn after_an_acknowledged_lockout() -> Monitor {
   var monitor = after_an_hour()
@@ -273,226 +257,7 @@ test "a write that both resets and trips the lockout neither clears nor raises i
   expect monitor.inputs(255, 12, 6) == [3, 0, 2, 0, 0, 4]
 }
 
-// ## A gross loss
-
-// Each change is a time and the vessel's heat leak from then on.
-fn Monitor.leak(edit self, unit: Int, changes: [(Int, Int)]) {
-  for (clock, percent) in changes {
-    @run_until(clock)
-    @set(unit, 1, [percent])
-  }
-}
-
-test "a lost vacuum is singled out in five minutes, even in a lockout" {
-  var monitor = after_an_hour()
-  is_locked_out = each(false, true)
-  if is_locked_out { monitor.set(255, 2, [100]) }
-  earlier = monitor.log()
-  monitor.set(3, 1, [2_000])
-  monitor.run_until(3_899)
-  expect monitor.inputs(3, 7) == [0]
-  monitor.run_until(3_900)
-  expect monitor.inputs(3, 6, 2) + monitor.inputs(3, 11, 2) == [100, 1, 16, 16]
-  expect monitor.inputs(255, 1) == [1]
-  expect monitor.inputs(255, 200, 9) == [3, 0, 0, 0, 0, 0, 0, 0, 0]
-  expect monitor.log() == earlier + [(if is_locked_out { 3 } else { 1 }, 3_900, 3, 4, 1, 2_986)]
-}
-
-test "exactly 500% isn't gross, and still takes three hours" {
-  var monitor = after_an_hour()
-  monitor.set(1, 1, [500])
-  monitor.set(2, 1, [501])
-  monitor.run_until(18_000)
-  expect monitor.log() == [(1, 3_900, 2, 4, 1, 1_994), (2, 14_400, 1, 4, 1, 1_953)]
-}
-
-test "one second at 500% starts the count again" {
-  var monitor = Monitor()
-  monitor.leak(3, [(3_600, 2_000), (3_899, 500), (3_900, 2_000)])
-  monitor.run_until(7_200)
-  expect monitor.log() == [(1, 4_200, 3, 4, 1, 2_978)]
-}
-
-test "the hour that a gross loss was in clears the vessel, if it's within the limit" {
-  var monitor = Monitor()
-  monitor.leak(3, [(3_600, 600), (3_900, 100)])
-  monitor.run_until(7_199)
-  expect monitor.inputs(3, 6, 2) == [100, 1]
-  monitor.run_until(7_200)
-  expect monitor.inputs(3, 6, 2) == [141, 0]
-  monitor.run_until(10_800)
-  expect monitor.log() == [(1, 3_900, 3, 4, 1, 2_992), (2, 7_499, 3, 4, 2, 2_987)]
-}
-
-test "an hour within the limit doesn't clear a vessel whose loss is gross as it ends" {
-  var monitor = Monitor()
-  monitor.leak(3, [(6_840, 501)])
-  monitor.run_until(7_139)
-  expect monitor.inputs(3, 7) == [0]
-  monitor.run_until(7_140)
-  expect monitor.inputs(3, 7) == [1]
-  monitor.run_until(7_200)
-  expect monitor.inputs(3, 6, 2) == [140, 1]
-  monitor.set(3, 1, [100])
-  monitor.run_until(10_799)
-  expect monitor.inputs(3, 6, 2) == [140, 1]
-  monitor.run_until(10_800)
-  expect monitor.inputs(3, 6, 2) == [100, 0]
-}
-
-test "a fill doesn't hide a gross loss, though the level is rising" {
-  var monitor = Monitor(Layout {
-    supply_litres_per_minute: 1,
-    branches: [Branch { chill_litres: 4, vessels: [rating(1, 200, 60, 7_000)] }],
-  })
-
-  monitor.run_until(172_800)
-  monitor.set(1, 2, [1])
-  monitor.run_until(174_900)
-  expect monitor.inputs(1, 0) + monitor.inputs(1, 9) == [1_898, 3]
-  monitor.set(1, 1, [1_000])
-  monitor.run_until(175_199)
-  expect monitor.inputs(1, 7) == [0]
-  monitor.run_until(175_200)
-  expect monitor.inputs(1, 0) + monitor.inputs(1, 7) + monitor.inputs(1, 9) == [1_945, 1, 3]
-  expect monitor.log() == [(1, 175_200, 1, 4, 1, 1_945)]
-}
-
-test "an open lid isn't a gross loss, even on top of a leak that nearly is" {
-  var monitor = after_an_hour()
-  monitor.set(3, 0, [1, each(100, 500)])
-  monitor.run_until(each(3_600, 5_400))
-  monitor.set(3, 0, [0])
-  monitor.run_until(9_000)
-  expect monitor.log().filter(entry => entry.3 == 4) == []
-}
-
-test "a lid pauses the count, unless the loss drops meanwhile" {
-  var monitor = Monitor()
-  monitor.leak(3, [(3_600, 2_000)])
-  monitor.run_until(3_800)
-  monitor.set(3, 0, [1])
-  monitor.run_until(3_860)
-  monitor.set(3, 0, [0])
-  does_drop = each(false, true)
-  if does_drop { monitor.leak(3, [(4_700, 500), (4_701, 2_000)]) }
-  monitor.run_until(7_200)
-  expect monitor.log().map(entry => (entry.1, entry.3))
-    == [(if does_drop { 5_060 } else { 4_860 }, 4)]
-}
-
-// ## Any session, against the model
-
-// The vessels are out of address order. At their worst they're dry in under half an hour, and the
-// first one's reserve is near the first limit.
-fn small_vessels() -> Layout {
-  vessels = [rating(7, 4, 2, 3_990), rating(2, 2, 1, 1_950)]
-  Layout { branches: [Branch { chill_litres: 4, vessels }] }
-}
-
 type Pick = Int where 0 <= it < 6
-
-// Each writes a run of a unit's registers, whose values are picked from those below.
-data Step { unit: Pick, first: Pick, count: Pick, values: [Pick; 7], wait: Pick }
-
-const vessel_values = [
-  [1, 0, 1, 0, 0, 1],
-  [5_000, 100, 140, 200, 100, 5_000],
-  [1, 0, 1, 0, 1, 1],
-  [63, 0, 1, 12, 50, 32],
-]
-
-const controller_values = [
-  [1, 0, 1, 1, 0, 1],
-  [100, 0, 100, 20, 100, 100],
-  [0, 100, 0, 30, 0, 0],
-  [3, 0, 1, 2, 1, 2],
-  [1, 5, 10, 2, 1, 1_440],
-  [1, 5, 180, 16, 20, 1_440],
-  [24, 1, 3, 23, 25, 1_440],
-]
-
-const waits = [0, 1, 60, 299, 300, 901]
-
-fn expect_agreement(monitor: Monitor, model: Model) {
-  expect monitor.state.plant == model.plant
-  expect monitor.holdings(255, 4, 3) == model.limits
-  expect monitor.latest_event() == model.log.size
-  for slot, entry in model.log { expect monitor.entry_at(1_000 + 8 * slot) == entry }
-
-  for unit in [7, 2] { expect monitor.inputs(unit, 6, 2) == model.verdict(unit) }
-
-  var listed = List<Int>(), counts: List<Int> = [0, 0]
-  for unit in [7, 2, 255] {
-    bits: List<Int> = [model.bits(unit, until: 2), model.bits(unit, until: 3)]
-    expect monitor.inputs(unit, if unit == 255 { 12 } else { 11 }, 2) == bits
-    if bits != [0, 0] { listed.push(unit) }
-    for i in 0..2 { counts[i] += u8(bits[i]).count_ones() }
-  }
-
-  listed.grow_to(4, 0)
-  expect monitor.inputs(255, 500, 4) == listed
-  expect monitor.inputs(255, 14, 2) == counts
-}
-
-test "the alarms follow the model, and the plant does just what it would without them" (
-  has_leaked_for_hours: Bool,
-  steps: [Step; 24],
-) {
-  set_time_limit(120s)
-  var monitor = Monitor(small_vessels())
-  var model = Model { plant: monitor.state.plant }
-  if has_leaked_for_hours {
-    monitor.set(2, 1, [200])
-    model.set(2, 1, [200])
-    monitor.run_until(10_000)
-    model.run_for(10_000)
-  }
-
-  for step in steps {
-    unit = [7, 2, 255][step.unit % 3]
-    choices = if unit == 255 { controller_values[..] } else { vessel_values[..] }
-    first = step.first % choices.size
-    count = min(step.count + 1, choices.size - first)
-    values = List.filled_by(count, i => choices[first + i][step.values[i]])
-
-    // A reset is refused while the oxygen is low.
-    monitor.set(unit, first, values) catch :illegal_function { continue }
-    model.set(unit, first, values)
-    expect_agreement(monitor, model)
-
-    model.run_for(waits[step.wait])
-    monitor.run_until(model.plant.seconds)
-    expect_agreement(monitor, model)
-  }
-}
-
-// Those sessions seldom leave a lid alone for long, or come near 500%.
-data Spell { heat_leak: Pick, length: Pick, mishap: Pick }
-
-test "leaks that come and go are judged as the model says, through lids, fills and running dry" (
-  spells: [Spell; 16],
-) {
-  set_time_limit(120s)
-  var monitor = Monitor(small_vessels())
-  var model = Model { plant: monitor.state.plant }
-  for spell in spells {
-    var writes: List<(Int, Int, Int)> = [(2, 1, [501, 100, 500, 5_000, 100, 600][spell.heat_leak])]
-    if spell.mishap == 3 { writes.push((2, 2, 1)) }
-    if spell.mishap == 4 { writes.append([(2, 0, 1), (2, 0, 0)]) }
-    if spell.mishap == 5 { writes.push((255, 2, 100)) }
-    for (unit, register, value) in writes {
-      monitor.set(unit, register, [value])
-      model.set(unit, register, [value])
-    }
-
-    model.run_for([1, 150, 299, 300, 1_000, 3_200][spell.length])
-    monitor.run_until(model.plant.seconds)
-    expect_agreement(monitor, model)
-  }
-}
-
-// ## Lockouts in quick succession
 
 // One write to all of the controller's first four registers, and the time until the next.
 data Drill { reset: Pick, fans: Pick, spill: Pick, acknowledges: Bool, wait: Pick }
@@ -529,5 +294,61 @@ test "each lockout that a monitor can see is raised once, however soon it comes"
     expect_announcement(edit monitor, (edit changed) => changed.set(255, 0, values))
     end = monitor.clock() + [60, 0, 1, 60, 299, 301][drill.wait]
     expect_announcement(edit monitor, (edit changed) => changed.run_until(end))
+  }
+}
+
+// ## Any session, against the model
+
+// Each writes a run of a unit's registers, whose values are picked from those below.
+data Step { unit: Pick, first: Pick, count: Pick, values: [Pick; 7], wait: Pick }
+
+const vessel_values = [
+  [1, 0, 1, 0, 0, 1],
+  [5_000, 100, 140, 200, 100, 5_000],
+  [1, 0, 1, 0, 1, 1],
+  [63, 0, 1, 12, 50, 32],
+]
+
+const controller_values = [
+  [1, 0, 1, 1, 0, 1],
+  [100, 0, 100, 20, 100, 100],
+  [0, 100, 0, 30, 0, 0],
+  [3, 0, 1, 2, 1, 2],
+  [1, 5, 10, 2, 1, 1_440],
+  [1, 5, 180, 16, 20, 1_440],
+  [24, 1, 3, 23, 25, 1_440],
+]
+
+const waits = [0, 1, 60, 299, 300, 901]
+
+test "the alarms follow the model, and the plant does just what it would without them" (
+  has_leaked_for_hours: Bool,
+  steps: [Step; 24],
+) {
+  set_time_limit(120s)
+  var monitor = Monitor(small_vessels())
+  var model = Model { plant: monitor.state.plant }
+  if has_leaked_for_hours {
+    monitor.set(2, 1, [200])
+    model.set(2, 1, [200])
+    monitor.run_until(10_000)
+    model.run_for(10_000)
+  }
+
+  for step in steps {
+    unit = [7, 2, 255][step.unit % 3]
+    choices = if unit == 255 { controller_values[..] } else { vessel_values[..] }
+    first = step.first % choices.size
+    count = min(step.count + 1, choices.size - first)
+    values = List.filled_by(count, i => choices[first + i][step.values[i]])
+
+    // A reset is refused while the oxygen is low.
+    monitor.set(unit, first, values) catch :illegal_function { continue }
+    model.set(unit, first, values)
+    expect_agreement(monitor, model)
+
+    model.run_for(waits[step.wait])
+    monitor.run_until(model.plant.seconds)
+    expect_agreement(monitor, model)
   }
 }

@@ -1,3 +1,5 @@
+import ./monitor { after_an_hour }
+import ./sample_layouts { in_room }
 import ./units { litre, minute }
 
 // Each litre that's spilled here makes a thousandth of the room's volume in gas.
@@ -62,6 +64,79 @@ test "the thresholds are exact" {
   expect next_supply(each(:open, :cautious), 194_999_999) == :locked_out
   expect next_supply(:cautious, 203_999_999) == :cautious
   expect next_supply(:cautious, 204_000_000) == :open
+}
+
+// ## Caution in a whole plant, as a monitor sees it
+
+test "one failed vessel doesn't keep a requested fill waiting, or let sound vessels run low" {
+  set_time_limit(120s)
+  var monitor = after_an_hour(in_room(100))
+  monitor.set(3, 1, [5_000])
+  while monitor.clock() < 1_728_000 {
+    if monitor.clock() == 86_400 { monitor.set(4, 2, [1]) }
+    monitor.run_for(1)
+    if monitor.clock() == 93_480 { expect not monitor.is_fill_finished(4) }
+    if monitor.clock() == 93_481 { expect monitor.is_fill_finished(4) }
+    expect monitor.state.plant.vessels.all(
+      vessel => vessel.rating.address == 3 or not vessel.is_below_minimum()
+    )
+  }
+}
+
+test "a cautious supply opens after an hour at 20.0%, which a spill starts again" {
+  var monitor = after_an_hour(in_room(20_000))
+  monitor.set(255, 1, [0, 1_400])
+  monitor.run_until(7_200)
+  monitor.set(255, 1, [1])
+  monitor.run_until(11_851)
+  expect monitor.oxygen() == 1_999
+  monitor.run_until(11_852)
+  expect monitor.oxygen() == 2_000
+
+  monitor.run_until(14_400)
+  is_spilled = each(false, true)
+  if is_spilled {
+    monitor.set(255, 2, [100])
+    expect monitor.oxygen() == 1_996
+  }
+
+  monitor.run_until(if is_spilled { 20_223 } else { 15_450 })
+  expect monitor.supply() == :cautious
+  monitor.run_for(1)
+  expect monitor.supply() == :open
+}
+
+test "neither a needless reset nor a spill that leaves 20.0% starts that hour again" {
+  var monitor = after_an_hour(in_room(20_000))
+  monitor.set(255, 1, [0, 1_400])
+  monitor.run_until(7_200)
+  monitor.set(255, 1, [1])
+  monitor.run_until(14_400)
+  monitor.set(255, 0, [1])
+  monitor.set(255, 2, [10])
+  expect monitor.oxygen() == 2_002
+
+  monitor.run_until(15_450)
+  expect monitor.supply() == :cautious
+  monitor.run_until(15_451)
+  expect monitor.supply() == :open
+}
+
+test "that hour starts at the reset, however long the air was good during the lockout" {
+  var monitor = after_an_hour(in_room(20_000))
+  monitor.set(255, 1, [0, 2_500])
+  monitor.run_until(7_200)
+  monitor.set(255, 1, [100])
+  monitor.run_until(7_800)
+  monitor.set(255, 1, [0])
+  expect monitor.inputs(255, 2, 2) == [2_028, 2]
+
+  monitor.run_until(14_400)
+  monitor.set(255, 0, [1])
+  monitor.run_until(17_999)
+  expect monitor.inputs(255, 2, 2) == [2_028, 1]
+  monitor.run_until(18_000)
+  expect monitor.inputs(255, 2, 2) == [2_028, 0]
 }
 
 // ## Any spells of air, against a slow model
