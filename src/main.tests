@@ -14,6 +14,7 @@ const controller = 255
 const supply_register = 3
 const reset_register = 0
 const spill_register = 2
+const acknowledge_register = 3
 const locked_out = 2
 
 fn with_server(speed: Int = 1, scenario: fn()) {
@@ -43,6 +44,11 @@ fn input(connection: Str, unit: u8, register: u16) -> Int {
   call(connection, unit, 0x04, register, 1).be16(2) else panic("the read failed")
 }
 
+fn inputs(connection: Str, unit: u8, first: u16, count: u16) -> List<Int> {
+  reply = call(connection, unit, 0x04, first, count)
+  List.filled_by(count, i => Int(reply.be16(2 + 2 * i) else panic("the read failed")))
+}
+
 fn holding(connection: Str, unit: u8, register: u16) -> Int {
   call(connection, unit, 0x03, register, 1).be16(2) else panic("the read failed")
 }
@@ -52,6 +58,8 @@ fn set(connection: Str, unit: u8, register: u16, value: u16) -> Bool {
   call(connection, unit, 0x06, register, value)
     == concat([[0x06], register.be_bytes(), value.be_bytes()])
 }
+
+// ## Connections and frames
 
 test "one connection polls several vessels by address" {
   with_server(() => {
@@ -99,6 +107,8 @@ test "a shutdown doesn't wait for an idle client" {
     expect elapsed_ms < 1000
   })
 }
+
+// ## Saving, failures and restarts
 
 test "time passes at the chosen speed, and carries on from there after a power failure" {
   with_server(speed: 3_600, () => {
@@ -249,6 +259,8 @@ test "whatever fails, a lockout that a client has seen is kept" {
   })
 }
 
+// ## Clients that act at once
+
 test "a reset that races a spill never leaves the supply open" {
   with_server(() => {
     (was_spilled, _) = simulate(
@@ -277,6 +289,8 @@ test "fills that several clients request at once all happen, for one chill of th
     expect input("monitor", controller, 11) == 16
   })
 }
+
+// ## Layout files
 
 fn one_vessel_at(address: Int) -> Text {
   vessel = `{"capacity_litres":35,"minimum_litres":9,"boil_off_ml_per_day":300,"address":`
@@ -307,13 +321,6 @@ test "a layout file chooses the vessels, and a different one can't replace a sav
 }
 
 // ## Alarms
-
-const acknowledge_register = 3
-
-fn inputs(connection: Str, unit: u8, first: u16, count: u16) -> List<Int> {
-  reply = call(connection, unit, 0x04, first, count)
-  List.filled_by(count, i => Int(reply.be16(2 + 2 * i) else panic("the read failed")))
-}
 
 test "a server that's killed along the way logs just what it would have anyway" {
   with_layout(hall_with([1]), () => {
@@ -396,44 +403,7 @@ test "whatever fails, an acknowledgement is saved along with its event, or neith
   })
 }
 
-fn with_old_data(saved: [(Str, [u8])], speed: Int, scenario: fn()) {
-  paths = saved.map(((name, _)) => "data/{name}")
-  files = List.filled_by(paths.size, i => (paths[i][..], saved[i].1))
-  scenarios.run(main, autostart: false, files: files, () => {
-    settings: List<Text> = ["--listen", "127.0.0.1:8090", "--speed", "{speed}"]
-
-    // The store has to record the new types, so this first start needs room on the disk.
-    if each(false, true) {
-      set_disk_fault(:full)
-      since = checkpoint()
-      start(settings)
-      expect since.exit_codes() == [1]
-      set_disk_fault(:ok)
-    }
-
-    start(settings)
-    scenario()
-  })
-}
-
-// A build with no alarms saved this, an hour after a spill and the opening of vessel 8's lid.
-const before_alarms = embed "before_alarms/"
-
-test "a plant that was saved before there were alarms has none, and is judged from then on" {
-  with_old_data(before_alarms, speed: 700, () => {
-    expect inputs("a", controller, 3, 5) == [locked_out, 0, 0, 0, 3_600]
-    expect inputs("a", controller, 12, 6) == [0, 0, 0, 0, 0, 0]
-    expect inputs("a", 8, 11, 2) == [0, 0]
-    expect call("a", controller, 0x03, 4, 3) == hex("03 06 000a 00b4 0018")
-
-    wait(1.2s)
-    expect inputs("a", controller, 12, 6) == [3, 3, 3, 3, 0, 3]
-    expect inputs("a", controller, 1_003, 4) == [3_601, 255, 0, 1]
-    expect inputs("a", controller, 1_019, 4) == [4_201, 8, 2, 1]
-  })
-}
-
-// ## A gross loss
+// ## Counts that carry on across a restart
 
 test "a restart neither loses the count towards a gross loss nor adds to it" {
   with_server(speed: 3_600, () => {
@@ -456,25 +426,6 @@ test "a restart neither loses the count towards a gross loss nor adds to it" {
   })
 }
 
-// A build that kept no such count saved this at 11000. Vessel 4 had had three bad hours, and vessel
-// 3's heat leak had been 2000 for 200 seconds.
-const before_gross_loss = embed "before_gross_loss/"
-
-test "a plant that was saved with no count keeps its suspects, and is counted from then on" {
-  with_old_data(before_gross_loss, speed: 700, () => {
-    expect input("a", controller, 7) == 11_000
-    expect inputs("a", controller, 200, 3) == [4, 0, 0]
-
-    wait(1.2s)
-    expect inputs("a", controller, 200, 3) == [3, 4, 0]
-    expect inputs("a", controller, 16, 2) == [0, 2]
-    expect inputs("a", controller, 1_000, 8) == [0, 1, 0, 10_800, 4, 4, 1, 1_181]
-    expect inputs("a", controller, 1_008, 8) == [0, 2, 0, 11_300, 3, 4, 1, 2_971]
-  })
-}
-
-// ## Caution that ends in steady air
-
 test "a restart neither loses the count towards opening nor adds to it" {
   with_layout(in_room(20_000), () => {
     wait(1.2s)
@@ -493,14 +444,68 @@ test "a restart neither loses the count towards opening nor adds to it" {
   })
 }
 
-// ## Data from just after a reset
+// ## Older builds' data
+
+fn with_old_data(saved: [(Str, [u8])], speed: Int, scenario: fn()) {
+  paths = saved.map(((name, _)) => "data/{name}")
+  files = List.filled_by(paths.size, i => (paths[i][..], saved[i].1))
+  scenarios.run(main, autostart: false, files: files, () => {
+    settings: List<Text> = ["--listen", "127.0.0.1:8090", "--speed", "{speed}"]
+
+    // The store has to record the new types, so this first start needs room on the disk.
+    if each(false, true) {
+      set_disk_fault(:full)
+      since = checkpoint()
+      start(settings)
+      expect since.exit_codes() == [1]
+      set_disk_fault(:ok)
+    }
+
+    start(settings)
+    scenario()
+  })
+}
+
+// A build with no alarms saved this, an hour after a spill and the opening of vessel 8's lid.
+const before_alarms = embed "../test/older_builds/before_alarms/"
+
+test "a plant that was saved before there were alarms has none, and is judged from then on" {
+  with_old_data(before_alarms, speed: 700, () => {
+    expect inputs("a", controller, 3, 5) == [locked_out, 0, 0, 0, 3_600]
+    expect inputs("a", controller, 12, 6) == [0, 0, 0, 0, 0, 0]
+    expect inputs("a", 8, 11, 2) == [0, 0]
+    expect call("a", controller, 0x03, 4, 3) == hex("03 06 000a 00b4 0018")
+
+    wait(1.2s)
+    expect inputs("a", controller, 12, 6) == [3, 3, 3, 3, 0, 3]
+    expect inputs("a", controller, 1_003, 4) == [3_601, 255, 0, 1]
+    expect inputs("a", controller, 1_019, 4) == [4_201, 8, 2, 1]
+  })
+}
+
+// A build that didn't count gross losses saved this at 11000. Vessel 4 had had three bad hours, and
+// vessel 3's heat leak had been 2000 for 200 seconds.
+const before_gross_loss = embed "../test/older_builds/before_gross_loss/"
+
+test "a plant that was saved with no count keeps its suspects, and is counted from then on" {
+  with_old_data(before_gross_loss, speed: 700, () => {
+    expect input("a", controller, 7) == 11_000
+    expect inputs("a", controller, 200, 3) == [4, 0, 0]
+
+    wait(1.2s)
+    expect inputs("a", controller, 200, 3) == [3, 4, 0]
+    expect inputs("a", controller, 16, 2) == [0, 2]
+    expect inputs("a", controller, 1_000, 8) == [0, 1, 0, 10_800, 4, 4, 1, 1_181]
+    expect inputs("a", controller, 1_008, 8) == [0, 2, 0, 11_300, 3, 4, 1, 2_971]
+  })
+}
 
 // A build whose lockout alarm lingered saved this at 600. Both alarms had been acknowledged and the
 // supply reset at 500, and since then it had been cautious, with oxygen just over 20.0%.
-const just_reset = embed "just_reset/"
+const before_prompt_clearing = embed "../test/older_builds/before_prompt_clearing/"
 
 test "a lockout alarm that an older build left active clears at the first judging" {
-  with_old_data(just_reset, speed: 1, () => {
+  with_old_data(before_prompt_clearing, speed: 1, () => {
     expect inputs("a", controller, 12, 6) == [3, 0, 2, 0, 0, 4]
     wait(1.2s)
     expect inputs("a", controller, 12, 6) == [2, 0, 1, 0, 0, 5]
@@ -509,7 +514,7 @@ test "a lockout alarm that an older build left active clears at the first judgin
 }
 
 test "a lockout that comes before that judging is still raised anew" {
-  with_old_data(just_reset, speed: 1, () => {
+  with_old_data(before_prompt_clearing, speed: 1, () => {
     expect set("a", controller, spill_register, 50)
     expect inputs("a", controller, 12, 6) == [3, 1, 2, 1, 0, 6]
     expect inputs("a", controller, 1_035, 4) == [600, 255, 0, 2]
@@ -519,7 +524,7 @@ test "a lockout that comes before that judging is still raised anew" {
 
 test "a cautious supply that an older build saved counts its hour from 0" {
   (speed, supply) = each((3_599, 1), (3_600, 0))
-  with_old_data(just_reset, speed, () => {
+  with_old_data(before_prompt_clearing, speed, () => {
     wait(1.2s)
     expect inputs("a", controller, 3, 5) == [supply, 0, 0, 0, 600 + speed]
   })
