@@ -124,12 +124,25 @@ test "insulation that fails during a fill shortens the reserve" {
 // ## Any session on any plant
 
 type Position = Int where 0 <= it < 3
+type AlarmRegister = Int where 3 <= it <= 6
 type Minutes = Int where 0 <= it <= 300
 
 type Step =
   | pass(Minutes)
   | vessel_write(Position, register: Position, value: u16)
   | room_write(register: Position, value: u16)
+  | vessel_acknowledgement(Position, bits: u8)
+  | alarm_write(register: AlarmRegister, value: u16)
+
+// Each block is a first and a last input register of the controller's.
+fn Monitor.read_blocks(self, blocks: [(Int, Int)]) {
+  for (first, last) in blocks {
+    for start in first..=last by 125 {
+      count = min(last + 1 - start, 125)
+      expect @inputs(255, start, count).size == count
+    }
+  }
+}
 
 test "every register stays readable, and the rules hold, whatever clients write" (
   room: RoomRating,
@@ -153,19 +166,35 @@ test "every register stays readable, and the rules hold, whatever clients write"
         monitor.set(255, register, [Int(value)]) catch _ { continue }
         if register == 0 and value == 1 { needs_reset = false }
       }
+      :vessel_acknowledgement(index, bits) => monitor.set(index + 1, 3, [
+        Int(bits),
+      ]) catch :illegal_value {
+        continue
+      }
+      :alarm_write(register, value) => monitor.set(255, register, [
+        Int(value),
+      ]) catch :illegal_value {
+        continue
+      }
     }
 
     if needs_reset { expect monitor.inputs(255, 8, 4) == meters }
-    controller = monitor.inputs(255, 0, 12)
+    expect monitor.holdings(255, 0, 7).size == 7
+    monitor.read_blocks([(200, 446), (500, 747)])
+    controller = monitor.inputs(255, 0, 18)
     if controller[2] < 1_950 { needs_reset = true }
     if needs_reset { expect controller[3] == 2 and controller[5] == 0 }
     needs_reset = controller[3] == 2
 
     for index in 0..3 {
-      gauges = monitor.inputs(index + 1, 0, 11)
+      expect monitor.holdings(index + 1, 0, 4).size == 4
+      gauges = monitor.inputs(index + 1, 0, 13)
       expect gauges[0] <= gauges[1]
       if gauges[0] < gauges[2] and not needs_reset { expect gauges[9] is 2 | 3 }
       if not was_damaged[index] { expect gauges[6] <= 150 and gauges[7] == 0 }
     }
   }
+
+  // The log is long, and still has the session's events at the end.
+  monitor.read_blocks([(1_000, 8_999)])
 }
