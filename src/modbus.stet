@@ -19,6 +19,11 @@ pub data Read { bank: Bank, first: u16, count: ReadCount }
 pub data Write { first: u16, values: List<u16> }
 pub type Request = read(Read) | write(Write)
 
+// Returns none if the write doesn't cover this register.
+pub fn Write.value_for(self, register: u16) -> u16? { @values.get(Int(register) - @first) }
+
+pub fn Write.last(self) -> Int { @first + @values.size - 1 }
+
 pub table Exception | code: u8 {
   illegal_function  | 0x01  // This also means that the server is in the wrong state.
   illegal_address   | 0x02
@@ -91,12 +96,6 @@ fn parse_write_many(fields: [u8]) -> Request? {
 
 // ## Replies
 
-pub spec fn holds_values(reply: [u8], values: [u16]) -> Bool {
-  reply.size == 2 + 2 * values.size
-    and reply[1] == 2 * values.size
-    and every i, value in values { reply.be16(2 + 2 * i) == value }
-}
-
 pub fn read_reply(request: [u8], values: [u16]) -> List<u8> {
   claim holds_values(result, values)
 
@@ -114,4 +113,12 @@ pub fn exception_reply(request: [u8], exception: Exception) -> List<u8> {
 
 pub fn frame(transaction: u16, unit: u8, body: [u8]) -> List<u8> {
   concat([transaction.be_bytes(), [0, 0], u16(body.size + 1).be_bytes(), [unit], body])
+}
+
+// ## Terms for claims
+
+pub spec fn holds_values(reply: [u8], values: [u16]) -> Bool {
+  reply.size == 2 + 2 * values.size
+    and reply[1] == 2 * values.size
+    and every i, value in values { reply.be16(2 + 2 * i) == value }
 }

@@ -7,15 +7,28 @@ import ./layout
 import ./modbus { Bank, Exception, Read, Write }
 import ./panel { Alarm, is_bit_set, max_alarms, Panel }
 import ./plant { Plant }
-import ./room { Oxygen, Room, RoomCommand, Supply, Ventilation }
+import ./room { Oxygen, Room, Supply, Ventilation }
 import ./units { hour, litre, Volume }
-import ./vessel { VesselCommand, HeatLeak, Vessel }
+import ./vessel { HeatLeak, Vessel }
 
 // Modbus TCP's unit id for the server itself, as opposed to a device behind it.
 const controller_unit = 255
 
-// Each unit's holding registers from here on belong to its alarms.
+// A vessel's holding registers.
+const lid_register = 0
+const heat_leak_register = 1
+const fill_register = 2
+
+// Every unit has this one, and it's a vessel's last.
 const acknowledge_register = 3
+
+// The controller's others.
+const reset_register = 0
+const ventilation_register = 1
+const spill_register = 2
+const lid_limit_register = 4
+const fill_limit_register = 5
+const reserve_limit_register = 6
 
 fn find_device(plant: Plant, unit: u8) -> Device {
   if unit == controller_unit { return :controller }

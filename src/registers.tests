@@ -20,6 +20,17 @@ test "a write to the wrong place, or of a value out of range, is refused" {
   expect monitor.set(255, 2, [5_001]) fails :illegal_value
 }
 
+test "a write gets the exception for its first bad register" {
+  var monitor = Monitor()
+  expect monitor.set(1, 0, [2, 100, 0, 0, 0]) fails :illegal_value
+  expect monitor.set(1, 3, [64, 0]) fails :illegal_value
+  expect monitor.set(255, 6, [0, 1]) fails :illegal_value
+  expect monitor.set(255, 6, [1, 0]) fails :illegal_address
+
+  monitor.set(255, 2, [100])
+  expect monitor.set(255, 0, [1, 101, 0, 4, 0, 0, 0, 0]) fails :illegal_function
+}
+
 test "a lid that's left open shortens the reserve" {
   var monitor = Monitor()
   expect monitor.inputs(7, 4, 2) == [4_000, 2_800]

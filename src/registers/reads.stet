@@ -95,11 +95,12 @@ table supply_code(supply: Supply) -> Int {
 
 fn controller_holding(room: Room, limits: Limits, register: Int) -> Int? {
   match register {
-    0 | 2 | 3 => 0  // These are actions, so writing back what was read does nothing.
-    1 => room.ventilation
-    4 => limits.lid_minutes
-    5 => limits.fill_minutes
-    6 => limits.reserve_hours
+    // These are actions, so writing back what was read does nothing.
+    registers.reset_register | registers.spill_register | registers.acknowledge_register => 0
+    registers.ventilation_register => room.ventilation
+    registers.lid_limit_register => limits.lid_minutes
+    registers.fill_limit_register => limits.fill_minutes
+    registers.reserve_limit_register => limits.reserve_hours
     else => none
   }
 }
@@ -144,10 +145,10 @@ fn fill_state(plant: Plant, index: Size) -> FillState {
 
 fn vessel_holding(vessel: Vessel, register: Int) -> Int? {
   match register {
-    0 => flag(vessel.is_lid_open)
-    1 => vessel.heat_leak
-    2 => flag(vessel.demand is not :idle)
-    3 => 0
+    registers.lid_register => flag(vessel.is_lid_open)
+    registers.heat_leak_register => vessel.heat_leak
+    registers.fill_register => flag(vessel.demand is not :idle)
+    registers.acknowledge_register => 0
     else => none
   }
 }
