@@ -7,7 +7,7 @@ pub const limit_percent = 150
 const hours_to_suspect = 3
 
 // A loss is gross once it has been over this in every second for this long, and is suspect at once.
-pub const gross_percent = 500
+const gross_percent = 500
 pub const gross_time = 5 * minute
 
 type Seconds = Int where 0 <= it < hour
@@ -35,23 +35,6 @@ pub fn Evidence.singled_out(self) -> Evidence {
   Evidence { ..self, bad_hours: hours_to_suspect }
 }
 
-// Nothing counts against the vessel, even in the unfinished hour.
-pub spec fn Evidence.is_clean(self) -> Bool {
-  claim if result { not @is_suspect() }
-
-  @bad_hours == 0 and @percent_sum <= limit_percent * @seconds
-}
-
-// The most evidence over the limit that it could take to single the vessel out. The unfinished hour
-// may not count, if it began within the limit.
-spec fn Evidence.seconds_to_suspect(self) -> Int {
-  claim 0 <= result <= 4 * 3_600 and (result == 0) == @is_suspect()
-
-  if @is_suspect() { return 0 }
-  hours = if @percent_sum >= 151 * @seconds { 3 - @bad_hours } else { 4 }
-  hours * 3_600 - @seconds
-}
-
 pub fn Evidence.with_second(self, percent: Size) -> Evidence {
   claim if @is_clean() and percent <= limit_percent { result.is_clean() }
 
@@ -68,4 +51,57 @@ pub fn Evidence.with_second(self, percent: Size) -> Evidence {
   average = percent_sum / hour
   bad_hours = if average > limit_percent { min(@bad_hours + 1, hours_to_suspect) } else { 0 }
   Evidence { last_hour_percent: average, bad_hours }
+}
+
+// ## Judging a second
+
+// All that a level gauge, a flow meter and a lid switch could tell of a second. The heat leak
+// itself isn't known to the controller.
+pub data Observation {
+  percent: Size,  // the liquid that was lost, rounded up
+  is_dry: Bool,
+  is_settled: Bool,  // The lid has been closed for long enough that its heat is gone.
+}
+
+// Adds the second to the evidence, and returns the new count towards a gross loss.
+pub fn judge_second(edit evidence: Evidence, gross_seconds: Size, seen: Observation) -> Size {
+  if is_evidence(seen) { evidence = evidence.with_second(seen.percent) }
+
+  // This follows the hour's verdict, which mustn't clear a vessel whose loss is gross.
+  count_gross_loss(edit evidence, gross_seconds, seen)
+}
+
+// A dry vessel would have lost more if it could, so its loss only counts against it.
+fn is_evidence(seen: Observation) -> Bool {
+  seen.is_settled and (not seen.is_dry or seen.percent > limit_percent)
+}
+
+fn count_gross_loss(edit evidence: Evidence, gross_seconds: Size, seen: Observation) -> Size {
+  if seen.percent <= gross_percent { return 0 }
+
+  // A lid alone would pass for a gross loss, so it pauses the count.
+  if not seen.is_settled { return gross_seconds }
+
+  count = min(gross_seconds + 1, gross_time)
+  if count == gross_time { evidence = evidence.singled_out() }
+  count
+}
+
+// ## Terms for claims
+
+// Nothing counts against the vessel, even in the unfinished hour.
+pub spec fn Evidence.is_clean(self) -> Bool {
+  claim if result { not @is_suspect() }
+
+  @bad_hours == 0 and @percent_sum <= limit_percent * @seconds
+}
+
+// The most evidence over the limit that it could take to single the vessel out. The unfinished hour
+// may not count, if it began within the limit.
+spec fn Evidence.seconds_to_suspect(self) -> Int {
+  claim 0 <= result <= 4 * 3_600 and (result == 0) == @is_suspect()
+
+  if @is_suspect() { return 0 }
+  hours = if @percent_sum >= 151 * @seconds { 3 - @bad_hours } else { 4 }
+  hours * 3_600 - @seconds
 }

@@ -36,7 +36,7 @@ pub fn decide(vessels: [Vessel], pipe: Pipe, supply: Supply, flow: Volume) -> Li
   spec held_count = vessels.count(vessel => is_held(vessel, pipe))
   claim every index, vessel in vessels {
     if is_urgent and is_held(vessel, pipe) {
-      result[index] == :holding(min(vessel.loss_per_second(), flow / 10 / held_count))
+      result[index] == :holding(min(vessel.latest_loss(), flow / 10 / held_count))
     } else {
       result[index] is not :holding(_)
     }
@@ -87,7 +87,7 @@ fn for_low_vessels(vessels: [Vessel], pipe: Pipe, flow: Volume) -> List<Valve> {
   vessels.map(vessel => {
     if vessel.is_below_minimum() { return Valve.sharing }
     if not can_hold(vessel, pipe) { return Valve.shut }
-    Valve.holding(min(vessel.loss_per_second(), most))
+    Valve.holding(min(vessel.latest_loss(), most))
   })
 }
 

@@ -1,6 +1,6 @@
 // One sample vessel and the liquid in it.
 import server/store
-import ./insulation { Evidence }
+import ./insulation { Evidence, Observation }
 import ./layout { VesselRating }
 import ./units { minute, Volume }
 
@@ -92,24 +92,7 @@ pub fn Vessel.is_settled(self) -> Bool {
 
 pub fn Vessel.join_group(edit self) { @demand = :grouped }
 
-pub spec fn Vessel.differs_only_in_demand(self, other: Vessel) -> Bool {
-  identical(self, Vessel { ..other, demand: @demand })
-}
-
-pub spec fn Vessel.differs_only_in_evidence(self, other: Vessel) -> Bool {
-  identical(self, Vessel { ..other, evidence: @evidence, gross_seconds: @gross_seconds })
-}
-
-// A second's loss that's over 500% adds one to the count, unless a lid pauses it, and any other
-// starts it again.
-pub spec fn Vessel.has_counted_second(self, earlier: Vessel) -> Bool {
-  lost = earlier.level + @inflow - @level
-  if lost <= 5 * earlier.rating.boil_off() { return @gross_seconds == 0 }
-  @gross_seconds == min(earlier.gross_seconds + (if earlier.settling == 0 { 1 } else { 0 }), 300)
-}
-
-// What boiled away in the last second, unless that left it dry.
-pub fn Vessel.loss_per_second(self) -> Volume { @latest_loss }
+pub fn Vessel.latest_loss(self) -> Volume { @latest_loss }
 
 // How long the level would take to fall to `mark`, at its present boil-off and with no fill.
 pub fn Vessel.seconds_until(self, mark: Volume) -> Int { max(@level - mark, 0) / @latest_loss }
@@ -139,7 +122,7 @@ pub fn Vessel.tick(edit self, inflow: Volume) -> Volume {
   claim @level == old @level + inflow - result and @inflow == inflow
 
   // The rate of loss and the reserve are never out of date.
-  claim @level == 0 or @loss_per_second() == result
+  claim @level == 0 or @latest_loss() == result
   claim @level == 0 or every mark: Volume { @seconds_until(mark) == max(@level - mark, 0) / result }
 
   // All that's ever counted as evidence is the heat that came through the walls.
@@ -171,36 +154,24 @@ pub fn Vessel.tick(edit self, inflow: Volume) -> Volume {
 
   @inflow = inflow
   @level += inflow
+  @update_demand()
+  loss = @boil()
+  @gross_seconds = insulation.judge_second(edit @evidence, @gross_seconds, @observed(loss))
+  @settle_lid()
+  loss
+}
+
+// A fill ends once the vessel is full, and a request's wait for company runs down.
+fn Vessel.update_demand(edit self) {
   if @level == @rating.capacity() { @demand = :idle }
   if @demand is :requested(left) and left > 0 { @demand = :requested(left - 1) }
+}
 
+// Takes a second's boil-off from the level, and returns it.
+fn Vessel.boil(edit self) -> Volume {
   loss = min(@wall_boil_off() + @lid_boil_off(), @level)
   @level -= loss
-
-  // This goes by what a level gauge, a flow meter and a lid switch could tell, and never by
-  // `heat_leak`. A dry vessel would have lost more if it could, so its loss only counts against it.
-  is_dry = @level == 0
-  if not is_dry { @latest_loss = loss }
-  percent = (loss * 100).ceil_div(@rating.boil_off())
-  is_evidence = @is_settled()
-  if is_evidence and (not is_dry or percent > insulation.limit_percent) {
-    @evidence = @evidence.with_second(percent)
-  }
-
-  // A lid alone would pass for a gross loss, so it pauses the count. This follows the hour's
-  // verdict, which mustn't clear a vessel whose loss is gross.
-  if percent <= insulation.gross_percent {
-    @gross_seconds = 0
-  } else if is_evidence {
-    @gross_seconds = min(@gross_seconds + 1, insulation.gross_time)
-    if @gross_seconds == insulation.gross_time { @evidence = @evidence.singled_out() }
-  }
-
-  if not @is_lid_open {
-    @lid_heat = max(@lid_heat - 1, 0)
-    @settling = max(@settling - 1, 0)
-  }
-
+  if @level > 0 { @latest_loss = loss }
   loss
 }
 
@@ -208,4 +179,33 @@ fn Vessel.wall_boil_off(self) -> Volume { @rating.boil_off() * @heat_leak / 100 
 
 fn Vessel.lid_boil_off(self) -> Volume {
   @rating.boil_off() * open_lid_factor * @lid_heat / lid_fade_time
+}
+
+fn Vessel.observed(self, loss: Volume) -> Observation {
+  percent = (loss * 100).ceil_div(@rating.boil_off())
+  Observation { percent, is_dry: @level == 0, is_settled: @is_settled() }
+}
+
+fn Vessel.settle_lid(edit self) {
+  if @is_lid_open { return }
+  @lid_heat = max(@lid_heat - 1, 0)
+  @settling = max(@settling - 1, 0)
+}
+
+// ## Terms for claims
+
+pub spec fn Vessel.differs_only_in_demand(self, other: Vessel) -> Bool {
+  identical(self, Vessel { ..other, demand: @demand })
+}
+
+pub spec fn Vessel.differs_only_in_evidence(self, other: Vessel) -> Bool {
+  identical(self, Vessel { ..other, evidence: @evidence, gross_seconds: @gross_seconds })
+}
+
+// A second's loss that's over 500% adds one to the count, unless a lid pauses it, and any other
+// starts it again.
+pub spec fn Vessel.has_counted_second(self, earlier: Vessel) -> Bool {
+  lost = earlier.level + @inflow - @level
+  if lost <= 5 * earlier.rating.boil_off() { return @gross_seconds == 0 }
+  @gross_seconds == min(earlier.gross_seconds + (if earlier.settling == 0 { 1 } else { 0 }), 300)
 }

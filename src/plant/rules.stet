@@ -43,7 +43,7 @@ spec fn Plant.held_the_rest(self, ready: Plant) -> Bool {
   every index, vessel in ready.vessels {
     if valves.is_held(vessel, ready.pipe) {
       @vessels[index].inflow
-        == min(min(vessel.loss_per_second(), @layout.flow() / 10 / held_count), vessel.headroom())
+        == min(min(vessel.latest_loss(), @layout.flow() / 10 / held_count), vessel.headroom())
     } else {
       vessel.is_below_minimum() or @vessels[index].inflow == 0
     }
