@@ -63,6 +63,61 @@ pub fn Pipe.is_cold(self, branch: Size) -> Bool {
   @trunk.is_cold() and @branches[branch].is_cold()
 }
 
+// Sends liquid toward a branch, and returns how much arrives. The rest is vented into the room.
+pub fn Pipe.carry(edit self, branch: Size, liquid: Volume) -> Volume {
+  require branch < @branches.size
+
+  // Every drop either arrives or chills the pipe, and none arrives through a warm one.
+  claim liquid == result + old @chill_cost(branch) - @chill_cost(branch)
+  claim result == max(liquid - old @chill_cost(branch), 0)
+
+  // Any flow at all keeps the pipe from warming, but sending nothing doesn't.
+  claim if liquid > 0 { @is_carrying(branch) } else { identical(self, old self) }
+  claim every other in 0..@branch_count() {
+    @chill_cost(other) <= (old self).chill_cost(other)
+      and (@is_carrying(other) or not (old self).is_carrying(other))
+  }
+
+  // No other branch is chilled.
+  claim every other in 0..@branch_count() {
+    other == branch or @branch_chill_cost(other) == (old self).branch_chill_cost(other)
+  }
+
+  // The chilling adds up over all of a second's sends.
+  claim every earlier: Pipe {
+    if (old self).has_only_carried_since(earlier) {
+      @has_only_carried_since(earlier)
+        and @chilling_since(earlier) == (old self).chilling_since(earlier) + liquid - result
+    }
+  }
+
+  if liquid == 0 { return 0 }
+  past_trunk = @trunk.carry(liquid)
+  @branches[branch].carry(past_trunk)
+}
+
+// Ends a second, in which the sections that carried nothing have warmed.
+pub fn Pipe.tick(edit self) {
+  claim every branch in 0..@branch_count() {
+    if (old self).is_carrying(branch) { @chill_cost(branch) == (old self).chill_cost(branch) }
+  }
+
+  claim every branch in 0..@branch_count() {
+    @branch_chill_cost(branch) >= (old self).branch_chill_cost(branch)
+  }
+
+  claim every earlier: Pipe {
+    if (old self).has_only_carried_since(earlier) {
+      @chilling_since(earlier) == (old self).chilling_since(earlier)
+    }
+  }
+
+  @trunk.tick()
+  for edit section in @branches { section.tick() }
+}
+
+// ## Terms for claims
+
 // Whether the branch or the trunk needs over a tenth of its own full chill.
 pub spec fn Pipe.has_warm_section(self, branch: Size) -> Bool {
   any section in [@trunk, @branches[branch]] { section.warmth > section.full_warmth / 10 }
@@ -97,61 +152,8 @@ spec fn Section.has_only_carried_since(self, earlier: Section) -> Bool {
   @warmth == earlier.warmth or (@warmth < earlier.warmth and @is_carrying)
 }
 
-// Sends liquid toward a branch, and returns how much arrives. The rest is vented into the room.
-pub fn Pipe.carry(edit self, branch: Size, liquid: Volume) -> Volume {
-  require branch < @branches.size
-
-  // Every drop either arrives or chills the pipe, and none arrives through a warm one.
-  claim liquid == result + old @chill_cost(branch) - @chill_cost(branch)
-  claim result == max(liquid - old @chill_cost(branch), 0)
-
-  // Any flow at all keeps the pipe from warming, but sending nothing doesn't.
-  claim if liquid > 0 { @is_carrying(branch) } else { identical(self, old self) }
-  claim every other in 0..@branch_count() {
-    @chill_cost(other) <= (old self).chill_cost(other)
-      and (@is_carrying(other) or not (old self).is_carrying(other))
-  }
-
-  // No other branch is chilled.
-  claim every other in 0..@branch_count() {
-    other == branch or @branch_chill_cost(other) == (old self).branch_chill_cost(other)
-  }
-
-  // The chilling adds up over all of a second's sends.
-  claim every earlier: Pipe {
-    if (old self).has_only_carried_since(earlier) {
-      @has_only_carried_since(earlier)
-        and @chilling_since(earlier) == (old self).chilling_since(earlier) + liquid - result
-    }
-  }
-
-  if liquid == 0 { return 0 }
-  past_trunk = @trunk.carry(liquid)
-  @branches[branch].carry(past_trunk)
-}
-
 pub spec fn Pipe.after_carrying(self, branch: Size, liquid: Volume) -> Pipe {
   var pipe = self
   if branch < @branches.size { _ = pipe.carry(branch, liquid) }
   pipe
-}
-
-// Ends a second, in which the sections that carried nothing have warmed.
-pub fn Pipe.tick(edit self) {
-  claim every branch in 0..@branch_count() {
-    if (old self).is_carrying(branch) { @chill_cost(branch) == (old self).chill_cost(branch) }
-  }
-
-  claim every branch in 0..@branch_count() {
-    @branch_chill_cost(branch) >= (old self).branch_chill_cost(branch)
-  }
-
-  claim every earlier: Pipe {
-    if (old self).has_only_carried_since(earlier) {
-      @chilling_since(earlier) == (old self).chilling_since(earlier)
-    }
-  }
-
-  @trunk.tick()
-  for edit section in @branches { section.tick() }
 }
