@@ -1,24 +1,24 @@
 # Liquid nitrogen fill line
 
-A Modbus TCP server that simulates a biobank's sample vessels, which share one nitrogen pipe. A warm pipe turns the first liquid into gas, so the controller tops vessels up in groups, while it watches the room's oxygen. It reports each vessel's hours of reserve, and singles out any whose insulation seems to be failing. Its alarms wait to be acknowledged, and it keeps a log of them.
+A biobank keeps samples in insulated vessels whose liquid nitrogen slowly boils away. This program simulates such vessels, the one pipe that fills them and the room that they stand in. It serves them over Modbus TCP, so that monitoring software can poll them, request fills and rehearse faults without a real plant.
+
+A warm pipe turns the first liquid into gas, which wastes nitrogen and lowers the room's oxygen. So the controller tops vessels up in groups, while it watches the air. It reports each vessel's hours of reserve, and singles out any whose insulation seems to be failing. Its alarms wait to be acknowledged, and it keeps a log of them. The physics is plausible, but it isn't calibrated against a real plant.
 
 ## Running it
+
+Build the server, and start it so that an hour passes every second:
 
     stet build
     tmp/main --listen 127.0.0.1:5020 --speed 3600
 
-| Option | Meaning |
-|-|-|
-| `--listen HOST:PORT` | Where clients connect. Modbus has no sign-in, so anyone who can connect may write any register |
-| `--speed N` | Simulated seconds to each real second, from 1 (the default) to 3600 |
-| `--data DIR` | Where the plant is saved, `data` by default. A restart carries on from there |
-| `--layout FILE` | The plant to build on the first start. By default it has vessels 1 to 9, on three branches |
+It prints some [notices](#notices-at-start-up) and then `listening on 127.0.0.1:5020`, and runs until you press Ctrl-C.
 
-Any Modbus client will do. This one, in Python, leaves a lid open, damages another vessel's insulation and asks for a fill:
+Any Modbus client can now talk to it. Save this one as example.py, and run `python3 example.py` in another terminal. It takes about ten seconds.
 
 ```python
 import socket, struct, time
 
+CONTROLLER = 255
 link = socket.create_connection(("127.0.0.1", 5020)).makefile("rwb")
 
 def call(unit, function, register, number):
@@ -34,15 +34,98 @@ def read(unit, register, count=1):
 def write(unit, register, value):
     call(unit, 6, register, value)
 
-write(1, 0, 1)    # Open vessel 1's lid.
+def clock():
+    high, low = read(CONTROLLER, 6, 2)
+    return high * 65536 + low
+
+def wait(hours):
+    end = clock() + hours * 3600
+    while clock() < end:
+        time.sleep(0.1)
+
+def supply():
+    return ("open", "cautious", "locked out")[read(CONTROLLER, 3)[0]]
+
+write(1, 0, 1)    # Leave vessel 1's lid open.
 write(4, 1, 300)  # Triple vessel 4's heat leak.
-time.sleep(5)
-write(4, 2, 1)    # Request a fill.
-time.sleep(2)
-for unit in (1, 2, 4):
-    print("vessel", unit, read(unit, 0)[0] / 10, "litres,", read(unit, 4)[0] / 10, "hours of reserve")
-print("suspects:", read(255, 200, 3))  # (4, 0, 0)
+wait(hours=5)
+print("Suspect vessels:", [unit for unit in read(CONTROLLER, 200, 9) if unit])
+
+write(4, 2, 1)  # Request a fill.
+wait(hours=1)
+print("Vessel 4 has", read(4, 0)[0] // 10, "litres, or", read(4, 4)[0] // 10, "hours of reserve")
+
+write(CONTROLLER, 2, 100)  # Spill 100 litres.
+wait(hours=2)
+print("Two hours after a spill, the supply is", supply())
+write(CONTROLLER, 0, 1)  # Reset the lockout.
+print("After a reset, it's", supply())
 ```
+
+On a new plant, it prints this:
+
+    Suspect vessels: [4]
+    Vessel 4 has 119 litres, or 191 hours of reserve
+    Two hours after a spill, the supply is locked out
+    After a reset, it's open
+
+Vessel 1 loses liquid faster than vessel 4, but isn't suspected, because its lid is open. The supply stays locked out after the air has cleared, until it's reset. To start again with a new plant, stop the server and delete the folder `data`.
+
+### Options
+
+| Option | Meaning |
+|-|-|
+| `--listen HOST:PORT` | Where clients connect, which is required. Modbus has no sign-in, so anyone who can connect may write any register, and may reset a lockout |
+| `--speed N` | Simulated seconds to each real second, from 1 (the default) to 3600 |
+| `--data DIR` | Where the plant is saved, `data` by default. A restart carries on from there |
+| `--layout FILE` | The plant to build on the first start. By default it has vessels 1 to 9, on three branches. A saved plant is never replaced, so later starts must give the same layout or none |
+
+### Notices at start-up
+
+Two notices name environment variables. Neither is an error, and you can ignore both while you try the program out.
+
+- **`DATA_THERE`.** The first start warns that the data folder is empty, and creates a new plant there. Once you have a plant to keep, set `DATA_THERE=1`. The server then refuses to start if its data is missing, where a mistyped `--data` would otherwise give you a new plant with no lockout.
+- **`BACKUP_SENT`.** Every start says that the server knows of no backup on another machine. If the plant needs none, set `BACKUP_SENT=none`. Otherwise `stet deploy backup` writes a tool that sends backups, and you set `BACKUP_SENT` to the folder where that leaves its receipts.
+
+### Exit codes
+
+| Code | Meaning |
+|-|-|
+| 0 | It was told to stop, and stopped cleanly |
+| 1 | It failed for a reason that isn't below, such as a port that's in use or a disk that can't sync |
+| 2 | A setting is wrong, such as an option, a layout file that's invalid or differs from the saved plant, or `DATA_THERE=1` with no data |
+| 3 | Another server is using the data |
+| 4 | The data is damaged |
+
+### A layout file
+
+This one has a single vessel. Its room, supply and trunk are the defaults, so they could be left out.
+
+```json
+{
+  "room": {"cubic_metres": 400, "air_changes_per_hour": 6},
+  "supply_litres_per_minute": 10,
+  "trunk_chill_litres": 12,
+  "branches": [
+    {"chill_litres": 4, "vessels": [
+      {"address": 1, "capacity_litres": 200, "minimum_litres": 60, "boil_off_ml_per_day": 7000}
+    ]}
+  ]
+}
+```
+
+There must be a branch, and each branch must have a vessel. Every number is whole, and any room may go with any supply.
+
+| Setting | Range | Meaning |
+|-|-|-|
+| `cubic_metres` | 1 to 20000 | The room's volume |
+| `air_changes_per_hour` | 1 to 100 | Its ventilation, with the fans at 100% |
+| `supply_litres_per_minute` | 1 to 5000 | The most that the supply gives |
+| `trunk_chill_litres`, `chill_litres` | 1 to 5000 | The liquid that the trunk or a branch turns to gas when it starts warm |
+| `address` | 1 to 247 | The vessel's Modbus unit, which no other may share |
+| `capacity_litres` | 2 to 5000 | What it holds when it's full |
+| `minimum_litres` | 1 to just under its capacity | The level below which its fill is urgent |
+| `boil_off_ml_per_day` | 50 to 100000 | Its *rating*, which is what it loses with sound insulation and its lid closed |
 
 ## How fills are chosen
 
@@ -64,15 +147,17 @@ While any vessel is below its minimum, outside a lockout, a vessel is *held* if 
 
 A valve that draws nothing lets its pipe warm, but any flow at all keeps it from warming. That flatters a very small room, where a real pipe would warm faster than such a trickle could chill it.
 
-A vessel is due once it's nine tenths of the way from full to its minimum. It joins the group sooner if that's cheap: one that's 40% of the way to being due joins if it adds no more than 40% of the chilling that it would need alone. A requested fill joins at once if there's a group or it adds no more than 10%, and otherwise waits up to 15 minutes for company.
+The *group* is the vessels that are to be filled together. A vessel is due to join it once it's nine tenths of the way from full to its minimum. It joins sooner if that's cheap: one that's 40% of the way to being due joins if it adds no more than 40% of the chilling that it would need alone. A requested fill joins at once if there's a group or it adds no more than 10%, and otherwise waits up to 15 minutes for company.
 
 Over 60 days, the default plant spends 180 litres on chilling, where filling each vessel alone would spend 570.
+
+## How insulation is judged
 
 Insulation is suspect after three hours of evidence in a row that each average over 150% of the rated boil-off, and one hour within that limit clears it. Nothing is evidence while the lid is open or for 15 minutes after. Fills are metered, so they hide nothing. A dry vessel gives evidence only while it boils off a fill at over that limit.
 
 A vessel's loss is *gross* once the liquid that it really lost has been over 500% of its rating for 300 seconds, and one second at or under that starts the count again. The vessel is then suspect at once, as if it had had three bad hours. The hours carry on as before, but none clears it while its loss is gross. A second with the lid open or settling doesn't add to the count, so a lid can put this off until 20 minutes after it's closed. The count is saved with the plant.
 
-**A lid in constant use can hide a lost vacuum, and hold back the reserve alarm, for as long as that goes on.** It only has to be left open, or opened every 15 minutes.
+**A lid in constant use can hide a lost vacuum for as long as that goes on.** It only has to be left open, or opened again within 15 minutes of each closing. That holds the reserve alarm back too, unless the lid stays closed for the whole 15 minutes. So one that's opened for an instant exactly every 15 minutes hides the vacuum, but lets the reserve alarm through.
 
 ## Alarms
 
@@ -158,102 +243,150 @@ The controller's holding registers are these.
 
 The exceptions are 1 for another function or for a reset while oxygen is still low, 2 for an unknown register, 3 for a bad value, 4 if a write couldn't be saved, and 11 for an unknown unit.
 
-## A layout file
+## What's proved, and what's only tested
 
-```json
-{
-  "room": {"cubic_metres": 400, "air_changes_per_hour": 6},
-  "supply_litres_per_minute": 10,
-  "trunk_chill_litres": 12,
-  "branches": [
-    {"chill_litres": 4, "vessels": [
-      {"address": 1, "capacity_litres": 200, "minimum_litres": 60, "boil_off_ml_per_day": 7000}
-    ]}
-  ]
-}
-```
+*Proved* means that `stet prove` has shown it for every layout and every input. *Only tested* means that `stet test --scripts` tries it on examples, many of them generated. The three rules in SPEC.md come first.
 
-The first three settings are shown at their defaults. A pipe's chill is the liquid that it turns to gas when it starts warm. Addresses go from 1 to 247, and src/layout.stet has the other ranges.
+### Low oxygen closes the supply, until someone resets it
 
-## What's proved
+Proved:
 
-These hold for every layout. They're about calls that return, since only the parsing of a frame is proved never to panic. That the plant is built as its layout file says is only tested.
+- Whenever oxygen is below 19.5%, the supply is locked out, and nothing else locks it out.
+- In a second that begins in a lockout, every valve is shut, nothing is drawn and no liquid reaches a vessel.
+- No change to the saved plant ends a lockout, or draws liquid during one, unless it's a write of 1 to the reset register. That write can only come from a client's frame, and never from start-up or the passing of time.
+- The plant always accepts a reset that's sent by itself once oxygen is back to 19.5%.
+- No change gives the saved plant another layout, or turns its clock back. This and the rule on changes above are also checked at every save.
 
-Where a rule says what a write does, that's proved of the code that applies it to the registers. That the server really applies and saves each write that it confirms, and saves nothing of one that it refuses, is only tested.
+Only tested:
 
-**The lockout**
+- A lockout survives crashes and restarts. NOTES.md has one exception, for damaged data.
 
-- Whenever oxygen is below 19.5%, the supply is locked out, and nothing else locks it out. In a second that begins in a lockout, every valve is shut, nothing is drawn and no liquid reaches a vessel.
-- No change to the saved plant ends a lockout, or draws liquid during one, unless it's a write of 1 to the reset register. That write can only come from a client's frame, and never from start-up or the passing of time. The plant always accepts a reset that's sent by itself once oxygen is back to 19.5%.
-- No change gives the saved plant another layout, or turns its clock back.
+### A vessel below its minimum never waits for a more economical group
 
-The rules about the saved plant's lockout, layout and clock are also checked at every save. That a lockout survives crashes and restarts is only tested.
+Proved, for one second at a time:
 
-**Fills**
-
-- Outside a lockout, the vessels that begin a second below their minimum have their valves open. They share the whole limit, and all of the supply that held vessels don't draw, which is at least nine tenths. Each that isn't throttled gets an equal share of that, rounded down, less at most what it takes to chill its own pipe, or else is filled to the top.
+- Outside a lockout, the vessels that begin a second below their minimum have their valves open.
+- They share the whole limit on chilling, and all of the supply that held vessels don't draw, which is at least nine tenths.
+- Each that isn't throttled gets an equal share of that, rounded down, less at most what it takes to chill its own pipe, or else is filled to the top.
 - Meanwhile each held vessel gets what it lost in the last second, up to its part of a tenth of the supply, or else is filled to the top. No liquid goes to any other vessel that has its minimum, even while the low ones wait for air.
+
+Only tested:
+
+- Low vessels recover for one chill of the pipe, in rooms with air enough for that.
+
+### Boil-off from an opened lid is never evidence of failing insulation
+
+Proved:
+
+- An accepted write of 1 to a lid's register opens it, and nothing is counted as evidence while it's open.
+- The only boil-off that's ever counted as evidence is what came through the walls.
+- A vessel's heat leak changes only by a write to its own register for that. One whose heat leak has never been over 150% is never shown as suspect, whatever is done with its lid.
+
+Only tested:
+
+- A lid's *pause* in the judging of insulation ends 15 minutes after it's closed, and nothing else starts one, such as a fill.
+
+### Failing insulation
+
+Proved:
+
+- Outside a pause, every second's boil-off that's over 150% is evidence, even during a fill. Four hours of that, with no better evidence between, always single a vessel out.
+- Outside a pause, every second's loss that's over 500% counts towards a gross loss, even during a fill or a lockout. A vessel is suspect whenever that count is at 300.
+- A second at or under 500% starts the count again, even in a pause. The count grows only while the heat leak is over 500%, and no write changes it.
+- Singling a vessel out makes no difference to which valves open for a given group.
+
+Only tested:
+
+- A slighter leak takes three whole hours, and one good hour clears a vessel.
+- Singling a vessel out makes no difference to who joins the group.
+- The count survives restarts, and older data starts it from 0.
+
+### Routine fills and caution
+
+Proved, for one second at a time:
+
+- A vessel that begins a second in the group, on a cold branch and not full, gets liquid or a colder pipe. The exceptions are a lockout, a vessel below its minimum, and a valve that's throttled to nothing.
 - Outside a lockout, a pipe with no warmth left never warms while it has a vessel in the group.
-- The supply is never open below 20.0% oxygen. A cautious one opens at 20.4%, or in the 3600th second running at 20.0% or more, and never sooner. A cautious supply chills no warm branch, except one with a vessel below its minimum.
-- A vessel in the group that isn't full gets liquid, or a colder pipe, in each second that its branch is cold, unless there's a lockout, a vessel is below its minimum, or its valve is throttled to nothing.
+- The supply is never open below 20.0% oxygen. A cautious one opens at 20.4%, or in the 3600th second running at 20.0% or more, and never sooner.
+- A cautious supply chills no warm branch, except one with a vessel below its minimum.
 
-These rules cover one second at a time. That fills finish, and that low vessels recover for one chill of the pipe, are only tested, in rooms with air enough for that.
+Only tested:
 
-That the count towards opening survives restarts, and that older data starts it from 0, are only tested. Who joins the group, the order in which it chills its branches, how long a request waits and what grouping saves are only tested.
+- Fills finish, in rooms with air enough for that.
+- Vessels join the group, branches are chilled and requests wait as described above, and grouping saves what's stated there.
+- The count towards opening survives restarts, and older data starts it from 0.
 
-**The throttle**
+### The throttle
+
+Proved:
 
 - The liquid spent on chilling in a second is never enough, by itself, to take the oxygen below the floor. At or under the floor, none is spent.
-- The limit is no lower than it has to be: one more nanolitre would leave the oxygen below the floor.
-- A valve is throttled only if its share would spend more than its part on chilling, and then all that it draws goes on that. Unless a vessel is filled to the top, a second draws exactly what the held vessels are due, a part for each throttled valve, and a share for each other open one.
+- The limit is no lower than it has to be, since one more nanolitre would leave the oxygen below the floor.
+- A valve is throttled only if its share would spend more than its part on chilling, and then all that it draws goes on that.
+- Unless a vessel is filled to the top, a second draws exactly what the held vessels are due, a part for each throttled valve, and a share for each other open one.
 
-That a pipe warms while its valve draws nothing, and what a throttled or held valve's registers read, are only tested.
+Only tested:
 
-**Liquid and gas**
+- A pipe warms while its valve draws nothing.
+- A throttled or held valve's registers read as the tables say.
+
+### Liquid and gas
+
+Proved:
 
 - No vessel is overfilled, and no more is drawn in a second than the supply gives.
 - All that's drawn either reaches a vessel or chills the pipe. The total delivered is exactly what the vessels received, and the total spent on chilling is exactly what made the pipe colder.
 - All the liquid that's drawn or was in a vessel, and isn't in a vessel at the end of the second, goes into the room's air as gas. So does all of a spill. With the fans off, no amount is too small to lower the oxygen.
 
-How fast vessels boil off, the pipe warms and the air clears is only tested, and so is reading a spill's size from its register. The physics is plausible, and isn't calibrated against a real plant.
+Only tested:
 
-**Lids and insulation**
+- Vessels boil off, the pipe warms and the air clears at the right rates.
+- A spill is as large as its register was told.
 
-A lid *pauses* the judging of insulation while it's open, and for 15 minutes after. It's proved that an open lid pauses it. That the pause ends on time, and that nothing else starts one, such as a fill, are only tested.
+### Alarms and the log
 
-- The only boil-off that's counted as evidence is what came through the walls, and nothing is counted while a lid is open. An accepted write of 1 to a lid's register opens it.
-- A vessel's heat leak changes only by a write to its own register for that. One whose heat leak has never been over 150% is never shown as suspect, whatever is done with its lid.
-- Outside a pause, every second's boil-off that's over 150% is evidence, even during a fill. Four hours of that, with no better evidence between, always single a vessel out.
-- Outside a pause, every second's loss that's over 500% counts towards a gross loss, even during a fill or a lockout. A vessel is suspect whenever that count is at 300.
-- A second at or under 500% starts the count again, even in a pause. The count grows only while the heat leak is over 500%, and no write changes it.
-- Singling a vessel out makes no difference to which valves open for a given group. That it makes none to who joins the group is only tested.
+Proved:
 
-That a slighter leak takes three whole hours, and that one good hour clears a vessel, are only tested. So are that the count survives restarts, and that older data starts it from 0.
-
-**Alarms and the log**
-
-- A judging raises and clears exactly the alarms that the rules above call for. After any time has passed or a write is accepted, each vessel below its minimum has an active alarm, and so does oxygen below 19.5%.
+- A judging raises and clears exactly the alarms that the rules above call for.
+- After any time has passed or a write is accepted, each vessel below its minimum has an active alarm, and so does oxygen below 19.5%.
 - Whenever time or an accepted write takes the supply into lockout, its alarm is then active and unacknowledged, however soon that is after a reset, and even on an older build's data.
 - A raised alarm stays unacknowledged through any time and any write, except a write of its own bit to its own unit's holding 3. If that's accepted, it acknowledges the alarm. It can only come from a client's frame.
 - A judging, or a write's acknowledgements, adds one event for each alarm that it changes and no others, in order, with the next numbers and with the plant's time and reading. The latest 1000 events are kept unchanged.
 - As time passes, the plant does exactly what it would with no alarms. A write of only acknowledgements and limits leaves it just as it was.
 - An accepted write sets just the limits that it names, and a judging changes none.
 
-These are only tested:
+Only tested:
 
 - A judging follows every second and every accepted write.
-- A lid holds the reserve alarm back for 15 minutes.
+- A lid holds the reserve alarm back for 15 minutes after it's closed.
 - Acknowledging doesn't restart the time that a lid has been open or a fill has waited.
 - Adding an acknowledgement or a limit to a write makes no difference to what it does to the plant.
-- Alarms survive restarts, older data opens, and the largest plant keeps up at the top speed.
+- Alarms survive restarts.
 
-**What a monitor reads**
+### What a monitor reads
+
+Proved:
 
 - A read gives values exactly when its unit and all of its registers exist, and the reply's body holds those values.
 - The level, the hours of reserve, the suspect flag, count and list, the last hour's boil-off, the oxygen, the supply's state, and the flag and count of vessels below their minimum all match the plant.
 - Each unit's active and unacknowledged bits, the latest event's number and every slot of the log match the alarms and their log.
 - After each second, the reserve is the level divided by that second's boil-off.
 
-The other registers are only tested, including the counts of alarms and the list of their units. So are the frames' headers, the exception codes, and that a read sees the latest saved plant.
+Only tested:
+
+- The other registers are right, including the counts of alarms and the list of their units.
+- The frames' headers and the exception codes are right, and a read sees the latest saved plant.
+
+### The server as a whole
+
+Proved:
+
+- Parsing a frame never panics. No other code is proved never to, so the proofs above are about calls that return.
+
+Only tested:
+
+- The plant is built as its layout file says.
+- The server applies and saves each write that it confirms, and saves nothing of one that it refuses. What a write does is proved of the code that applies it to the registers, and the proofs trust Stet's store.
+- Older builds' data opens, and the largest plant keeps up at the top speed.
 
 The rules on resets and alarms are proved for each method in src/state.stet and src/alarms.stet in turn, so a new method there needs its own claims.
