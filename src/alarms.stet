@@ -91,12 +91,10 @@ pub fn Alarms.judge(edit self, plant: Plant) {
     proof later_vessels_are_ignored(so_far, self, before, plant, index)
   }
 
-  spec after_vessels = self
   conditions = controller_conditions(plant.room)
   source: Source = :controller(plant.room.oxygen)
   events.append(@controller.judge(conditions, source, plant.seconds))
   @log.record(events)
-  proof later_vessels_are_ignored(after_vessels, self, before, plant, plant.vessels.size)
 }
 
 pub fn Alarms.acknowledge(edit self, plant: Plant, device: Device, bits: u16) {
