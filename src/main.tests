@@ -276,6 +276,20 @@ test "a reset that races a spill never leaves the supply open" {
   })
 }
 
+// This is short, so that it tries many more orders than the next test can.
+test "fills that several clients request at once are all saved" {
+  with_server(() => {
+    wait(1.1s)  // The vessels start full, with nothing to request.
+    confirmed =
+      simulate(only: [], () => tasks.map_index(3, i => set("client-{i}", u8(i + 1), 2, 1)))
+    expect confirmed == [true, true, true]
+
+    power_loss()
+    start([])
+    for unit in [u8(1), 2, 3] { expect holding("monitor", unit, 2) == 1 }
+  })
+}
+
 test "fills that several clients request at once all happen, for one chill of their branch" {
   with_server(speed: 600, () => {
     wait(1.1s)  // The vessels start full, with nothing to request.
